@@ -1,0 +1,16 @@
+// The fixed-point numbers that the parts of the machine share.
+
+// The tape is measured in cells. One cell passes a head in each sample at full speed. The limit,
+// which is a day of tape at 48 kHz, lets any distance be counted in steps without overflow.
+pub type Cells = Int where 0 <= it <= 1 << 32
+
+// The tape moves in steps, which are much finer than its cells.
+pub const step_bits = 24
+pub const steps_per_cell = 1 << step_bits
+
+// How far the tape is past a whole cell, in steps.
+pub type Fraction = Int where 0 <= it < steps_per_cell
+
+// A speed is in steps per sample.
+pub const full_speed = steps_per_cell
+pub type Speed = Int where 0 <= it <= full_speed
