@@ -14,3 +14,13 @@ pub type Fraction = Int where 0 <= it < steps_per_cell
 // A speed is in steps per sample.
 pub const full_speed = steps_per_cell
 pub type Speed = Int where 0 <= it <= full_speed
+
+// One sample of 16-bit audio, or the magnetism in one cell.
+pub type Sample = i16
+
+// Clips a signal at full scale, as an overloaded circuit does.
+pub fn clipped(signal: Int) -> Sample {
+  claim result == max(-32_768, min(signal, 32_767))
+
+  i16(signal.clamp(-32_768, 32_767))
+}
