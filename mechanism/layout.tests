@@ -1,0 +1,11 @@
+test "heads may come within a head's width of the record head, on either side" {
+  expect Layout(100, [32, 33, 68]).heads == [32, 33, 68]
+}
+
+test "a layout that can't be built is refused, and the head is named" {
+  expect Layout(100, []) fails :no_heads
+  expect Layout(100, [31]) fails :head_does_not_fit(0)
+  expect Layout(100, [40, 69]) fails :head_does_not_fit(1)
+  expect Layout(0, [0]) fails :head_does_not_fit(0)
+  expect Layout(100, [40, 50, each(45, 50)]) fails :head_out_of_order(2)
+}
