@@ -5,10 +5,12 @@
 
 pub module
 
+import ./mechanism/circuit
 import ./mechanism/layout
+import ./mechanism/mixer { Mixer }
 import ./mechanism/motor { Motor }
 import ./mechanism/tape { Tape }
-import ./mechanism/units
+import ./mechanism/units { clipped, scaled }
 
 // One sample of 16-bit mono audio, at whatever rate you use.
 pub type Sample = units.Sample
@@ -23,20 +25,82 @@ pub const full_speed = units.full_speed
 // How many samples the motor takes to make 63% of a change. At 1 it follows the knob at once.
 pub type Inertia = motor.Inertia
 
+// A gain of `unity` leaves a signal as it is. A Level goes from 0 to that, and a Gain to twice it.
+pub type Level = units.Level
+pub type Gain = units.Gain
+pub const unity = units.unity
+
 pub type Layout = layout.Layout
 pub type LayoutError = layout.LayoutError
 
-pub type Machine { pub readonly layout: Layout, motor: Motor, tape: Tape }
+// A knob, and where to turn it to.
+pub type Knob =
+  | speed(Speed)           // It starts at `full_speed`.
+  | head(Size, Level)      // A head's index in the layout, and its level, which starts at `unity`.
+  | feedback(Gain)         // Repeats fade below `unity`, and build up above it. It starts at 0.
+  | sound_on_sound(Level)  // How much of the last lap gets past the erase head. It starts at 0.
+  | send(Gain)             // How much of the input is recorded. It starts at `unity`.
+  | dry(Gain)              // How much of the input is in the output. It starts at `unity`.
+  | echo(Gain)             // How much of the tape is in the output. It starts at `unity`.
 
-// Builds a machine with a blank tape, which is already running at this speed.
-pub fn Machine.new(take layout: Layout, inertia: Inertia, speed: Speed) -> Machine {
-  Machine { tape: Tape.new(layout), layout, motor: Motor { speed, target: speed, inertia } }
+pub type KnobError = no_such_head(Size)
+
+pub KnobError is Shown {
+  fn text(self) -> Text {
+    match self {
+      :no_such_head(head) => "the machine has no head {head}"
+    }
+  }
+}
+
+pub type Machine { pub readonly layout: Layout, motor: Motor, tape: Tape, mixer: Mixer }
+
+// Builds a machine with a blank tape. These knobs are already set, and the motor is up to speed.
+pub fn Machine.new(take layout: Layout, inertia: Inertia, knobs: [Knob] = []) -> Machine
+    fails KnobError {
+  var machine = Machine {
+    motor: Motor { speed: full_speed, target: full_speed, inertia },
+    tape: Tape.new(layout),
+    mixer: Mixer.new(layout.heads.size),
+    layout,
+  }
+
+  for knob in knobs { machine.turn(knob) }
+  machine.motor.speed = machine.motor.target
+  machine.mixer.settle()
+  machine
 }
 
 // The speed of the tape, which lags behind the knob.
 pub fn Machine.speed(self) -> Speed { @motor.speed }
 
-pub fn Machine.set_speed(edit self, speed: Speed) { @motor.target = speed }
+// Turns a knob just before the next sample. The motor follows as its inertia allows, and a level
+// glides at the rate of `unity` in 512 samples, so that it doesn't click.
+pub fn Machine.turn(edit self, knob: Knob) fails KnobError {
+  claim never allocates
+  claim never frees
+
+  @check(knob)
+  @set(knob)
+}
+
+fn Machine.check(self, knob: Knob) fails KnobError {
+  if knob is :head(head, _) and head >= @layout.heads.size { fail :no_such_head(head) }
+}
+
+fn Machine.set(edit self, knob: Knob) {
+  match knob {
+    :speed(speed) => @motor.target = speed
+    :head(head, level) => @mixer.heads[head].target = level
+    :feedback(gain) => @mixer.feedback.target = gain
+    :sound_on_sound(level) => @mixer.sound_on_sound.target = level
+    :send(gain) => @mixer.send.target = gain
+    :dry(gain) => @mixer.dry.target = gain
+    :echo(gain) => @mixer.echo.target = gain
+  }
+
+  @mixer.is_gliding = true
+}
 
 // Replaces a block of input with the machine's output. The block may be of any size.
 pub simd fn Machine.process(edit self, edit block: [Sample]) {
@@ -49,9 +113,17 @@ pub simd fn Machine.process(edit self, edit block: [Sample]) {
 // Runs the machine for one sample. Nothing in here knows where a block starts or ends.
 inline fn Machine.tick(edit self, input: Sample) -> Sample {
   @motor.run()
-  @tape.advance(@motor.speed)
-  var echo = 0
-  for distance in @layout.heads { echo += @tape.play(distance) }
-  @tape.record(input, @motor.speed)
-  units.clipped(echo)
+  if @mixer.is_gliding { @mixer.glide() }
+  @tape.advance(@motor.speed, @mixer.sound_on_sound.gain)
+
+  var on_tape = 0
+  for head, distance in @layout.heads {
+    level = @mixer.heads[head].gain
+    if level > 0 { on_tape += scaled(@tape.play(distance), level) }
+  }
+
+  echo = scaled(on_tape, circuit.pickup_level(@motor.speed))
+  drive = scaled(input, @mixer.send.gain) + scaled(echo, @mixer.loop_gain)
+  @tape.record(circuit.saturated(drive), @motor.speed)
+  clipped(scaled(input, @mixer.dry.gain) + scaled(echo, @mixer.echo.gain))
 }

@@ -2,7 +2,7 @@
 import ./layout { Layout }
 import ./resample { RecordHead, head_width, pick_up, trailing_cells }
 import ./transport { Transport }
-import ./units { Cells, Sample, Speed, clipped }
+import ./units { Cells, Gain, Sample, Speed, clipped, scaled }
 
 pub type Tape {
   pub readonly transport: Transport,
@@ -21,11 +21,11 @@ pub fn Tape.new(layout: Layout) -> Tape {
   }
 }
 
-// Moves the tape for one sample.
-pub inline fn Tape.advance(edit self, speed: Speed) {
+// Moves the tape for one sample. `kept` is how much of the last lap gets past the erase head.
+pub inline fn Tape.advance(edit self, speed: Speed, kept: Gain) {
   if not @transport.advance(speed) { return }
   cell = @transport.cell_at(trailing_cells + 1)
-  recorded = clipped(@record_head.release())
+  recorded = clipped(@record_head.release() + scaled(@cells[cell], kept))
   @cells[cell] = recorded
   if cell < head_width { @cells[@transport.length + cell] = recorded }
 }

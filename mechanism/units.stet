@@ -15,6 +15,14 @@ pub type Fraction = Int where 0 <= it < steps_per_cell
 pub const full_speed = steps_per_cell
 pub type Speed = Int where 0 <= it <= full_speed
 
+// A gain of `unity` leaves a signal as it is. A Level can only make it quieter.
+pub const unity = 1 << 15
+pub type Level = Int where 0 <= it <= unity
+pub type Gain = Int where 0 <= it <= 2 * unity
+
+// Rounds toward zero, so that repeats fade to silence and don't stick at a faint buzz.
+pub fn scaled(signal: Int, gain: Gain) -> Int { signal * gain / unity }
+
 // One sample of 16-bit audio, or the magnetism in one cell.
 pub type Sample = i16
 

@@ -1,6 +1,6 @@
 // Sounds to play into a machine, and ways to measure what comes out.
 import math { tau }
-import tapeecho { Machine, Sample }
+import tapeecho { Inertia, Layout, Machine, Sample, Speed }
 
 pub fn silence(size: Size) -> List<Sample> { List.filled(size, i16(0)) }
 
@@ -12,6 +12,10 @@ pub fn tone(size: Size, period: Int, amplitude: Int = 10_000) -> List<Sample> {
     exact = F64(amplitude) * (tau * F64(t) / F64(period)).sin()
     i16(exact.round().to_int() else panic("a sine is finite"))
   })
+}
+
+pub fn echo_only(layout: Layout, inertia: Inertia, speed: Speed) -> Machine {
+  Machine(layout, inertia, [:speed(speed), :dry(0)])
 }
 
 pub fn played(edit machine: Machine, take audio: List<Sample>) -> List<Sample> {

@@ -1,0 +1,95 @@
+// What each knob does to the sound.
+import tapeecho { Layout, Machine, full_speed, unity }
+import ./signals { click, cycles, echo_only, peak, peak_time, played, silence, tone }
+
+test "with the echo off, the input comes through untouched" (input: List<i16>) {
+  var machine = Machine(Layout(64, [32]), 1, [:echo(0)])
+  expect played(edit machine, input) == input
+}
+
+test "the send, the head and the echo knobs each scale the echo" {
+  knobs: List<tapeecho.Knob> = [:dry(0), :send(unity / 2), :head(0, unity / 4), :echo(2 * unity)]
+  var machine = Machine(Layout(500, [100]), 1, knobs)
+  expect (peak(played(edit machine, tone(400, 40))[200..]) - 2500).abs() <= 2
+}
+
+test "a level glides to its setting in a straight line" {
+  var machine = Machine(Layout(64, [32]), 1, [:echo(0)])
+  machine.turn(:dry(0))
+  output = played(edit machine, List.filled(600, i16(512)))
+  expect output == List.filled_by(600, t => i16(max(511 - t, 0)))
+}
+
+test "a knob for a head that isn't there is refused" {
+  layout = Layout(64, [32])
+  expect Machine(layout, 1, [:head(1, 0)]) fails :no_such_head(1)
+  var machine = Machine(layout, 1)
+  expect machine.turn(:head(1, 0)) fails :no_such_head(1)
+}
+
+test "each repeat is one more trip to the head, with no drift" {
+  var machine = Machine(Layout(250, [100]), 1, [:speed(full_speed / 2), :feedback(unity * 3 / 4)])
+  output = played(edit machine, click(1800))
+  for repeat in 1..=8 {
+    expect peak_time(output[200 * repeat - 100..200 * repeat + 100]) == 100
+  }
+}
+
+test "repeats keep the pitch that a change of speed gave them" {
+  var machine = Machine(Layout(900, [400]), 1, [:speed(full_speed / 2), :feedback(unity / 2)])
+  _ = played(edit machine, tone(400, 40) + silence(201))
+  machine.turn(:speed(full_speed))
+  output = played(edit machine, silence(1600))
+  for repeat in 0..4 {
+    note = output[400 * repeat + 145..400 * repeat + 246]
+    expect cycles(note) == 5 and (peak(note) - (10_000 >> repeat)).abs() < 5
+  }
+}
+
+test "below unity, the repeats fade to exact silence, with any number of heads" {
+  heads: List<tapeecho.Cells> = [32, 41, 67]
+  speed = full_speed * each(37, 100) / 100
+  var machine =
+    Machine(Layout(100, heads[..each(1, 3)]), 1, [:speed(speed), :feedback(unity * 95 / 100)])
+
+  _ = played(edit machine, tone(2000, 150, 32_767))
+  expect peak(played(edit machine, silence(24_000))[23_000..]) == 0
+}
+
+test "runaway feedback levels off at the amplifier's ceiling" {
+  var machine = Machine(Layout(100, [50]), 1, [:feedback(2 * unity)])
+  sign = each(-1, 1)
+  _ = played(edit machine, List.filled(100, i16(sign * 100)))
+  expect played(edit machine, silence(2000))[1500..].all(sample => sample == sign * 24_576)
+}
+
+test "with every knob at its top, the output clips and doesn't wrap" {
+  top = 2 * unity
+  knobs: List<tapeecho.Knob> = [
+    :feedback(top),
+    :send(top),
+    :dry(top),
+    :echo(top),
+    :sound_on_sound(unity),
+  ]
+
+  var machine = Machine(Layout(100, [32, 50, 68]), 1, knobs)
+  input = List.filled(1000, i16(each(-32_768, 32_767)))
+  expect played(edit machine, input) == input
+}
+
+test "sound that isn't erased comes around again on each lap" {
+  var machine = Machine(Layout(300, [100]), 1, [:dry(0), :sound_on_sound(unity)])
+  output = played(edit machine, click(900))
+  expect peak_time(output) == 100 and output[..600] == output[300..]
+}
+
+test "a stopped tape is silent, records nothing, and keeps its echo for later" {
+  var machine = echo_only(Layout(300, [100]), 1, full_speed)
+  _ = played(edit machine, tone(150, 40))
+  var never_stopped = copy machine
+  machine.turn(:speed(0))
+  expect peak(played(edit machine, tone(1000, 17))) == 0
+  machine.turn(:speed(full_speed))
+  expect played(edit machine, silence(300)) == played(edit never_stopped, silence(300))
+}
