@@ -43,12 +43,18 @@ pub type Knob =
   | dry(Gain)              // How much of the input is in the output. It starts at `unity`.
   | echo(Gain)             // How much of the tape is in the output. It starts at `unity`.
 
-pub type KnobError = no_such_head(Size)
+// A knob that's turned just before sample `at` of a block.
+pub data Movement { at: Size, knob: Knob }
+
+// The number is the index of the head, or of the movement.
+pub type KnobError = no_such_head(Size) | outside_block(Size) | out_of_order(Size)
 
 pub KnobError is Shown {
   fn text(self) -> Text {
     match self {
       :no_such_head(head) => "the machine has no head {head}"
+      :outside_block(i) => "movement {i} is past the last sample of its block"
+      :out_of_order(i) => "movement {i} is earlier than the one before it"
     }
   }
 }
@@ -102,12 +108,33 @@ fn Machine.set(edit self, knob: Knob) {
   @mixer.is_gliding = true
 }
 
-// Replaces a block of input with the machine's output. The block may be of any size.
-pub simd fn Machine.process(edit self, edit block: [Sample]) {
+// Replaces a block of input with the machine's output. The block may be of any size. The movements
+// have to be in order of time. If one is refused, neither the machine nor the block is changed.
+pub fn Machine.process(edit self, edit block: [Sample], movements: [Movement] = [])
+    fails KnobError {
   claim never allocates
   claim never frees
+  claim terminates
+  claim if fails { identical(self, old self) and block == old block }
 
-  for edit sample in block { sample = @tick(sample) }
+  for i, movement in movements {
+    @check(movement.knob)
+    if movement.at >= block.size { fail :outside_block(i) }
+    if i > 0 and movement.at < movements[i - 1].at { fail :out_of_order(i) }
+  }
+
+  var done: Size = 0
+  for movement in movements {
+    @run(edit block[done..movement.at])
+    @set(movement.knob)
+    done = movement.at
+  }
+
+  @run(edit block[done..])
+}
+
+simd fn Machine.run(edit self, edit audio: [Sample]) {
+  for edit sample in audio { sample = @tick(sample) }
 }
 
 // Runs the machine for one sample. Nothing in here knows where a block starts or ends.

@@ -1,0 +1,60 @@
+// Blocks of any size, and the knob movements inside them.
+import tapeecho { Layout, Machine, Movement, Sample, full_speed, unity }
+import ./performance { Performance }
+import ./signals { played, tone }
+
+fn new_machine() -> Machine { Machine(Layout(150, [32, 57, 118]), 20, [:feedback(unity)]) }
+
+// Plays blocks of these sizes, and then the rest as one block.
+fn in_blocks(performance: Performance, sizes: [Int]) -> List<Sample> {
+  var machine = new_machine(), audio = copy performance.audio, start = 0
+  for size in sizes + [audio.size] {
+    end = min(start + size, audio.size)
+    movements = performance.movements
+      .filter(movement => start <= movement.at < end)
+      .map(movement => Movement { ..movement, at: movement.at - start })
+
+    machine.process(edit audio[start..end], movements)
+    start = end
+  }
+
+  audio
+}
+
+test "uneven and empty blocks give the same samples as one block" (seed: u32, sizes: List<u8>) {
+  performance = Performance(seed, 500)
+  expect in_blocks(performance, sizes.map(size => Int(size))) == in_blocks(performance, [])
+}
+
+test "so do a host's regular blocks" {
+  performance = Performance(7, 3000)
+  size = each(1, 2, 31, 64, 441, 1024)
+  expect in_blocks(performance, List.filled(3000 / size, size)) == in_blocks(performance, [])
+}
+
+test "a movement is the same as turning the knob just before its sample" (seed: u32) {
+  performance = Performance(seed, 300)
+  var machine = new_machine(), output = List<Sample>()
+  for at, sample in performance.audio {
+    for movement in performance.movements {
+      if movement.at == at { machine.turn(movement.knob) }
+    }
+
+    output.append(played(edit machine, [sample]))
+  }
+
+  expect output == in_blocks(performance, [])
+}
+
+test "a bad movement is refused before anything has changed" {
+  var machine = new_machine(), block = tone(100, 9)
+  first = Movement { at: 50, knob: :speed(full_speed / 2) }
+  expect machine.process(edit block, [first, Movement { ..first, at: 49 }]) fails :out_of_order(1)
+  expect machine.process(edit block, [first, Movement { ..first, at: 100 }]) fails :outside_block(1)
+  expect machine.process(edit block, [Movement { at: 99, knob: :head(3, 0) }]) fails :no_such_head(
+    3
+  )
+
+  var untouched = new_machine()
+  expect played(edit machine, block) == played(edit untouched, tone(100, 9))
+}

@@ -1,0 +1,39 @@
+// Generated performances: loud noise, with the knobs of a machine with three heads turned over it.
+import random
+import tapeecho { Knob, Movement, Sample, full_speed, unity }
+
+pub data Performance { audio: List<Sample>, movements: List<Movement> }
+
+pub fn Performance.new(seed: u32, size: Size) -> Performance {
+  var rng = random.new(seed), movements = List<Movement>()
+  for at in 0..size {
+    // Several knobs are sometimes turned on the same sample.
+    if rng.below(30) == 0 {
+      for _ in 0..=rng.below(3) { movements.push(Movement { at, knob: any_knob(edit rng) }) }
+    }
+  }
+
+  Performance { audio: List.filled_by(size, _ => i16(rng.below(65_536) - 32_768)), movements }
+}
+
+fn any_knob(edit rng: random.Rng) -> Knob {
+  match rng.below(9) {
+    0 | 1 => :speed(any_setting(edit rng, full_speed))
+    2 | 3 => :head(rng.below(3), any_setting(edit rng, unity))
+    4 => :feedback(any_setting(edit rng, 2 * unity))
+    5 => :sound_on_sound(any_setting(edit rng, unity))
+    6 => :send(any_setting(edit rng, 2 * unity))
+    7 => :dry(any_setting(edit rng, 2 * unity))
+    else => :echo(any_setting(edit rng, 2 * unity))
+  }
+}
+
+// It favors the ends of the knob's travel.
+fn any_setting(edit rng: random.Rng, top: Int) -> Int {
+  match rng.below(8) {
+    0 => 0
+    1 => rng.below(top / 50)
+    2 | 3 => top
+    else => rng.below(top)
+  }
+}
