@@ -11,6 +11,7 @@ import ./mechanism/mixer { Mixer }
 import ./mechanism/motor { Motor }
 import ./mechanism/tape { Tape }
 import ./mechanism/units { clipped, scaled }
+import ./mechanism/wear
 
 // One sample of 16-bit mono audio, at whatever rate you use.
 pub type Sample = units.Sample
@@ -32,6 +33,8 @@ pub const unity = units.unity
 
 pub type Layout = layout.Layout
 pub type LayoutError = layout.LayoutError
+pub type Splice = wear.Splice
+pub type WornPatch = wear.WornPatch
 
 // A knob, and where to turn it to.
 pub type Knob =

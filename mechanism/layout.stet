@@ -1,14 +1,25 @@
 // The parts of a machine that are fixed when it's built.
 import ./resample { head_width }
 import ./units { Cells }
+import ./wear { Splice, WornPatch }
 
 // A loop of tape and its playback heads. Each head is given by how far the tape travels from the
 // record head to reach it.
-pub type Layout { pub readonly length: Cells, pub readonly heads: List<Cells> }
+pub type Layout {
+  pub readonly length: Cells,
+  pub readonly heads: List<Cells>,
+  pub readonly splice: Splice?,
+  pub readonly worn: List<WornPatch>,
+}
   claim @heads.size > 0 and heads_fit(@length, @heads)
 
 // A number is an index into the list that was given.
-pub type LayoutError = no_heads | head_does_not_fit(Size) | head_out_of_order(Size)
+pub type LayoutError =
+  | no_heads
+  | head_does_not_fit(Size)
+  | head_out_of_order(Size)
+  | splice_does_not_fit
+  | patch_does_not_fit(Size)
 
 pub LayoutError is Shown {
   fn text(self) -> Text {
@@ -17,16 +28,42 @@ pub LayoutError is Shown {
       :head_does_not_fit(i) =>
         "head {i} has to be on the loop, {head_width} cells clear of the record head on both sides"
       :head_out_of_order(i) => "head {i} has to be further along than the one before it"
+      :splice_does_not_fit => "the splice has to be centered on the loop, and no longer than it"
+      :patch_does_not_fit(i) => "patch {i} has to be centered on the loop, and no longer than it"
     }
   }
 }
 
-pub fn Layout.new(length: Cells, heads: [Cells]) -> Layout fails LayoutError {
-  claim succeeds == (heads.size > 0 and heads_fit(length, heads))
+pub fn Layout.new(
+  length: Cells,
+  heads: [Cells],
+  splice: Splice? = none,
+  worn: [WornPatch] = [],
+) -> Layout fails LayoutError {
+  claim succeeds
+    == (heads.size > 0 and heads_fit(length, heads) and flaws_fit(length, splice, worn))
   claim if succeeds { result.length == length and result.heads == heads }
 
   check_heads(length, heads)
-  Layout { length, heads }
+  if splice is some(joint) and not is_on_loop(length, joint.center, joint.reach) {
+    fail :splice_does_not_fit
+  }
+
+  if worn.find_where(patch => not is_on_loop(length, patch.center, patch.reach)) is some(i) {
+    fail :patch_does_not_fit(i)
+  }
+
+  Layout { length, heads, splice, worn }
+}
+
+// A flaw may lie across the start of the loop, but it can't overlap itself.
+fn is_on_loop(length: Cells, center: Cells, reach: Cells) -> Bool {
+  center < length and 2 * reach < length
+}
+
+spec fn flaws_fit(length: Cells, splice: Splice?, worn: [WornPatch]) -> Bool {
+  (if splice is some(joint) { is_on_loop(length, joint.center, joint.reach) } else { true })
+    and every patch in worn { is_on_loop(length, patch.center, patch.reach) }
 }
 
 fn check_heads(length: Cells, heads: [Cells]) fails LayoutError {

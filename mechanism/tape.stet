@@ -3,10 +3,12 @@ import ./layout { Layout }
 import ./resample { RecordHead, head_width, pick_up, trailing_cells }
 import ./transport { Transport }
 import ./units { Cells, Gain, Sample, Speed, clipped, scaled }
+import ./wear { Coating, coat_loop }
 
 pub type Tape {
   pub readonly transport: Transport,
   record_head: RecordHead,
+  coatings: List<Coating>,
 
   // These are indexed by distance along the loop. The first few are repeated at the end, so that
   // the cells under a head are always side by side.
@@ -17,6 +19,7 @@ pub fn Tape.new(layout: Layout) -> Tape {
   Tape {
     transport: Transport.new(layout.length),
     record_head: RecordHead.new(),
+    coatings: coat_loop(layout.length, layout.splice, layout.worn),
     cells: List.filled(layout.length + head_width, i16(0)),
   }
 }
@@ -25,7 +28,8 @@ pub fn Tape.new(layout: Layout) -> Tape {
 pub inline fn Tape.advance(edit self, speed: Speed, kept: Gain) {
   if not @transport.advance(speed) { return }
   cell = @transport.cell_at(trailing_cells + 1)
-  recorded = clipped(@record_head.release() + scaled(@cells[cell], kept))
+  signal = @record_head.release() + scaled(@cells[cell], kept)
+  recorded = clipped(@coatings[cell].hold(signal))
   @cells[cell] = recorded
   if cell < head_width { @cells[@transport.length + cell] = recorded }
 }

@@ -1,0 +1,54 @@
+// The splice and the worn patches, as they're heard.
+import tapeecho { Layout, Machine, Sample, Splice, WornPatch, full_speed, unity }
+import ./signals { click, echo_only, peak, peak_time, played, silence }
+
+fn steady(size: Size) -> List<Sample> { List.filled(size, i16(16_000)) }
+
+test "the splice thumps past each head in turn, once in each lap" {
+  slowdown = each(1, 3)
+  layout = Layout(400, [50, 200], Splice { center: 70, reach: 6, thump: 8000 })
+  var machine = echo_only(layout, 1, full_speed / slowdown)
+  output = played(edit machine, silence(800 * slowdown))
+  var thumps = List<Int>()
+  for t in 1..output.size - 1 {
+    if output[t] > 100 and output[t - 1] < output[t] and output[t] > output[t + 1] {
+      thumps.push(t + 1)
+    }
+  }
+
+  expect thumps == [120, 270, 520, 670].map(cells => cells * slowdown)
+}
+
+test "a worn patch dips the sound when it reaches the head, though the speed is changing" {
+  layout = Layout(500, [100], worn: [WornPatch { center: 200, reach: 30, loss: unity * 3 / 4 }])
+  var machine = echo_only(layout, 600, full_speed), traveled = 0, dips = 0
+  machine.turn(:speed(full_speed / 5))
+  while traveled < 1500 * full_speed {
+    sample = played(edit machine, steady(1))[0]
+    traveled += machine.speed()
+    cell = traveled / full_speed - 100
+    if cell % 500 == 200 {
+      expect 3950 < sample < 4050
+      dips += 1
+    } else if cell > 32 and (cell % 500 - 200).abs() > 32 {
+      expect 15_950 < sample < 16_050
+    }
+  }
+
+  expect dips >= 3
+}
+
+test "patches that overlap multiply, and may lie across the start of the loop" {
+  patch = WornPatch { center: 0, reach: 60, loss: unity / 2 }
+  var machine = echo_only(Layout(300, [100], worn: [patch, patch]), 1, full_speed)
+  dip = played(edit machine, steady(500))[329..470]
+  expect dip[0] == 16_000 and dip[70] == 4000 and dip == dip.reversed()
+}
+
+test "a repeat that lands on the splice is lost, and so are those that would follow it" {
+  layout = Layout(1000, [100], Splice { center: 201, reach: 60 })
+  var machine = Machine(layout, 1, [:dry(0), :feedback(unity)])
+  output = played(edit machine, click(900))
+  expect peak_time(output[150..]) == 50 and output[200] > 10_000
+  expect peak(output[250..]) < 50
+}
