@@ -1,0 +1,145 @@
+// A slow, plain machine that shares no code with the real one, and has to give the same samples.
+//
+// Its tape is one endless strip, with a new cell for each lap. It keeps everything that it ever
+// recorded, and works out each cell from that history.
+import math { pi }
+import tapeecho { Knob, Layout, Machine, Splice, WornPatch }
+import ./performance { Performance }
+
+const cell_steps = 16_777_216
+const one = 32_768
+
+// The area under the kernel, in 16,384ths, for the first 0 to 32 cells under a head.
+const areas: List<List<Int>> = List.filled_by(1024, phase => areas_at(F64(phase) / 1024.0))
+
+fn areas_at(offset: F64) -> List<Int> {
+  var totals: List<F64> = [0.0]
+  for k in 0..32 {
+    x = pi * (F64(k - 15) - offset)
+    sinc = if x == 0.0 { 1.0 } else { (0.84 * x).sin() / (0.84 * x) }
+    totals.push(totals[k] + sinc * (0.42 + 0.5 * (x / 16.0).cos() + 0.08 * (x / 8.0).cos()))
+  }
+
+  totals.map(total => (16_384.0 * total / totals[32]).round().to_int() else panic("it's finite"))
+}
+
+// How strongly a head at this position, in steps, touches a cell.
+fn weight(position: Int, cell: Int) -> Int {
+  k = cell - position.floor_div(cell_steps) + 15
+  phase = position.floor_mod(cell_steps) * 1024 / cell_steps
+  if 0 <= k < 32 { areas[phase][k + 1] - areas[phase][k] } else { 0 }
+}
+
+fn unweighted(sum: Int) -> Int { (sum + 8192).floor_div(16_384) }
+
+fn amplified(drive: Int) -> Int {
+  if drive < 0 { return -amplified(-drive) }
+  if drive > 32_768 { return 24_576 }
+  if drive > 16_384 { drive - (drive - 16_384).pow(2) / 32_768 } else { drive }
+}
+
+fn flaw_depth(cell: Int, length: Int, center: Int, reach: Int) -> Int {
+  away = min((cell - center).floor_mod(length), (center - cell).floor_mod(length))
+  ramp = max(one - away * one / (reach + 1), 0)
+  (3 * one * ramp.pow(2) - 2 * ramp.pow(3)) / one.pow(2)
+}
+
+fn after_wear(layout: Layout, cell: Int, signal: Int) -> Int {
+  var level = one
+  for patch in layout.worn {
+    depth = flaw_depth(cell, layout.length, patch.center, patch.reach)
+    level = level * (one - patch.loss * depth / one) / one
+  }
+
+  splice = layout.splice else return signal * level / one
+  depth = flaw_depth(cell, layout.length, splice.center, splice.reach)
+  signal * (level * (one - depth) / one) / one + Int(splice.thump) * depth / one
+}
+
+// These are indexes into a model's levels, after those of its three heads.
+const feedback = 3
+const sound_on_sound = 4
+const send = 5
+const dry = 6
+const echo = 7
+
+data Model {
+  layout: Layout,
+  inertia: Int,
+  speed: Int = cell_steps,
+  speed_knob: Int = cell_steps,
+  levels: List<Int> = [one, one, one, 0, 0, one, one, one],
+  level_knobs: List<Int> = [one, one, one, 0, 0, one, one, one],
+  position: Int = 0,
+  total_recorded: Int = 0,
+  history: List<(Int, Int)> = [],
+  cells: Map<Int, Int> = Map(),
+}
+
+fn Model.turn(edit self, knob: Knob) {
+  match knob {
+    :speed(to) => @speed_knob = to
+    :head(head, to) => @level_knobs[head] = to
+    :feedback(to) => @level_knobs[feedback] = to
+    :sound_on_sound(to) => @level_knobs[sound_on_sound] = to
+    :send(to) => @level_knobs[send] = to
+    :dry(to) => @level_knobs[dry] = to
+    :echo(to) => @level_knobs[echo] = to
+  }
+}
+
+// The tape is blank until it has passed the record head.
+fn Model.cell(self, cell: Int) -> Int { @cells.get(cell) else 0 }
+
+fn Model.through(self, knob: Int, signal: Int) -> Int { signal * @levels[knob] / one }
+
+fn Model.tick(edit self, input: Int) -> Int {
+  lag = @speed_knob - @speed
+  @speed += lag.sign() * ((lag.abs() + @inertia - 1) / @inertia)
+  for i, knob in @level_knobs { @levels[i] = knob.clamp(@levels[i] - 64, @levels[i] + 64) }
+  @position += @speed
+
+  newest = @position / cell_steps - 16
+  if newest > -16 and not @cells.has(newest) {
+    fresh = unweighted(@history.sum(((position, dose)) => dose * weight(position, newest)))
+    left_over = @through(sound_on_sound, @cell(newest - @layout.length))
+    @cells[newest] = after_wear(@layout, newest, fresh + left_over).clamp(-32_768, 32_767)
+  }
+
+  var heard = 0
+  for head, distance in @layout.heads {
+    at = @position - distance * cell_steps
+    var sum = 0
+    for cell in at / cell_steps - 17..=at / cell_steps + 17 {
+      sum += @cell(cell) * weight(at, cell)
+    }
+
+    heard += @through(head, unweighted(sum))
+  }
+
+  heard = heard * min(@speed / 8, one) / one
+  share = @levels[feedback] * one / max(@levels[..3].sum(), one)
+  before = @total_recorded.floor_div(cell_steps)
+  @total_recorded += amplified(@through(send, input) + heard * share / one) * @speed
+  @history.push((@position, @total_recorded.floor_div(cell_steps) - before))
+  (@through(dry, input) + @through(echo, heard)).clamp(-32_768, 32_767)
+}
+
+test "the machine gives exactly the plain model's samples" (seed: u32, lag: u8, thump: i16?) {
+  splice = thump.map(height => Splice { center: 3, reach: 8, thump: height })
+  worn = [WornPatch { center: 90, reach: 20, loss: 20_000 }]
+  layout = Layout(101, [32, 47, 69], splice, worn)
+  performance = Performance(seed, 400)
+
+  var machine = Machine(layout, Int(lag) + 1), output = copy performance.audio
+  machine.process(edit output, performance.movements)
+
+  var model = Model { layout, inertia: Int(lag) + 1 }
+  for at, input in performance.audio {
+    for movement in performance.movements {
+      if movement.at == at { model.turn(movement.knob) }
+    }
+
+    expect model.tick(input) == output[at]
+  }
+}
