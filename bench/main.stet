@@ -1,0 +1,39 @@
+// Times the machine on ten minutes of noise at 48 kHz.
+import random
+import tapeecho { Cells, Layout, Machine, Movement, full_speed, unity }
+
+const sample_rate = 48_000
+const seconds = 600
+
+fn evenly_spaced(head_count: Size) -> Layout {
+  Layout(4000 * (head_count + 1), List.filled_by(head_count, i => Cells(4000 * (i + 1))))
+}
+
+// The knobs never rest, so the motor and the faders are always at work.
+fn time_blocks(head_count: Size, block_size: Size) {
+  var machine = Machine(evenly_spaced(head_count), sample_rate / 4), rng = random.new(1)
+  noise = List.filled_by(block_size, _ => i16(rng.below(65_536) - 32_768))
+  var block = copy noise, checksum = 0
+  start = Clock.monotonic()
+  for _ in 0..seconds * sample_rate / block_size {
+    block.copy_from(noise)
+    machine.process(edit block, [
+      Movement { at: 0, knob: :speed(full_speed / 2 + rng.below(full_speed / 2)) },
+      Movement { at: 0, knob: :feedback(rng.below(2 * unity)) },
+    ])
+
+    checksum += block[0]
+  }
+
+  elapsed = (Clock.monotonic() - start).float_seconds()
+  nanoseconds = (elapsed * 1e9 / F64(seconds * sample_rate)).to_fixed(1)
+  Console.print(
+    "{head_count} heads, blocks of {block_size}: {nanoseconds} ns a sample ({checksum})"
+  )
+}
+
+fn main() {
+  for (head_count, block_size) in [(1, 256), (4, 256), (16, 256), (4, 1), (4, 48_000)] {
+    time_blocks(head_count, block_size)
+  }
+}
