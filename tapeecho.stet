@@ -5,12 +5,12 @@
 
 pub module
 
-import ./mechanism/circuit
+import ./mechanism/batch { Batch }
 import ./mechanism/layout
 import ./mechanism/mixer { Mixer }
 import ./mechanism/motor { Motor }
 import ./mechanism/tape { Tape }
-import ./mechanism/units { clipped, scaled }
+import ./mechanism/units
 import ./mechanism/wear
 
 // One sample of 16-bit mono audio, at whatever rate you use.
@@ -62,7 +62,13 @@ pub KnobError is Shown {
   }
 }
 
-pub type Machine { pub readonly layout: Layout, motor: Motor, tape: Tape, mixer: Mixer }
+pub type Machine {
+  pub readonly layout: Layout,
+  motor: Motor,
+  tape: Tape,
+  mixer: Mixer,
+  batch: Batch,
+}
 
 // Builds a machine with a blank tape. These knobs are already set, and the motor is up to speed.
 pub fn Machine.new(take layout: Layout, inertia: Inertia, knobs: [Knob] = []) -> Machine
@@ -71,6 +77,7 @@ pub fn Machine.new(take layout: Layout, inertia: Inertia, knobs: [Knob] = []) ->
     motor: Motor { speed: full_speed, target: full_speed, inertia },
     tape: Tape.new(layout),
     mixer: Mixer.new(layout.heads.size),
+    batch: Batch.new(layout),
     layout,
   }
 
@@ -100,15 +107,13 @@ fn Machine.check(self, knob: Knob) fails KnobError {
 fn Machine.set(edit self, knob: Knob) {
   match knob {
     :speed(speed) => @motor.target = speed
-    :head(head, level) => @mixer.heads[head].target = level
-    :feedback(gain) => @mixer.feedback.target = gain
-    :sound_on_sound(level) => @mixer.sound_on_sound.target = level
-    :send(gain) => @mixer.send.target = gain
-    :dry(gain) => @mixer.dry.target = gain
-    :echo(gain) => @mixer.echo.target = gain
+    :head(head, level) => @mixer.heads[head].target = i32(level)
+    :feedback(gain) => @mixer.feedback.target = i32(gain)
+    :sound_on_sound(level) => @mixer.sound_on_sound.target = i32(level)
+    :send(gain) => @mixer.send.target = i32(gain)
+    :dry(gain) => @mixer.dry.target = i32(gain)
+    :echo(gain) => @mixer.echo.target = i32(gain)
   }
-
-  @mixer.is_gliding = true
 }
 
 // Replaces a block of input with the machine's output. The block may be of any size. The movements
@@ -136,24 +141,11 @@ pub fn Machine.process(edit self, edit block: [Sample], movements: [Movement] = 
   @run(edit block[done..])
 }
 
-simd fn Machine.run(edit self, edit audio: [Sample]) {
-  for edit sample in audio { sample = @tick(sample) }
-}
-
-// Runs the machine for one sample. Nothing in here knows where a block starts or ends.
-inline fn Machine.tick(edit self, input: Sample) -> Sample {
-  @motor.run()
-  if @mixer.is_gliding { @mixer.glide() }
-  @tape.advance(@motor.speed, @mixer.sound_on_sound.gain)
-
-  var on_tape = 0
-  for head, distance in @layout.heads {
-    level = @mixer.heads[head].gain
-    if level > 0 { on_tape += scaled(@tape.play(distance), level) }
+fn Machine.run(edit self, edit audio: [Sample]) {
+  var start: Size = 0
+  while start < audio.size {
+    end = min(start + @batch.limit, audio.size)
+    @batch.run(edit @motor, edit @tape, edit @mixer, edit audio[start..end])
+    start = end
   }
-
-  echo = scaled(on_tape, circuit.pickup_level(@motor.speed))
-  drive = scaled(input, @mixer.send.gain) + scaled(echo, @mixer.loop_gain)
-  @tape.record(circuit.saturated(drive), @motor.speed)
-  clipped(scaled(input, @mixer.dry.gain) + scaled(echo, @mixer.echo.gain))
 }

@@ -3,6 +3,9 @@ import ./resample { head_width }
 import ./units { Cells }
 import ./wear { Splice, WornPatch }
 
+// The heads are mixed in 32 bits, which have room for this many.
+const max_heads = 2048
+
 // A loop of tape and its playback heads. Each head is given by how far the tape travels from the
 // record head to reach it.
 pub type Layout {
@@ -11,11 +14,12 @@ pub type Layout {
   pub readonly splice: Splice?,
   pub readonly worn: List<WornPatch>,
 }
-  claim @heads.size > 0 and heads_fit(@length, @heads)
+  claim 0 < @heads.size <= max_heads and heads_fit(@length, @heads)
 
 // A number is an index into the list that was given.
 pub type LayoutError =
   | no_heads
+  | too_many_heads
   | head_does_not_fit(Size)
   | head_out_of_order(Size)
   | splice_does_not_fit
@@ -25,6 +29,7 @@ pub LayoutError is Shown {
   fn text(self) -> Text {
     match self {
       :no_heads => "a machine needs a playback head"
+      :too_many_heads => "a machine can mix at most {max_heads} heads"
       :head_does_not_fit(i) =>
         "head {i} has to be on the loop, {head_width} cells clear of the record head on both sides"
       :head_out_of_order(i) => "head {i} has to be further along than the one before it"
@@ -41,7 +46,9 @@ pub fn Layout.new(
   worn: [WornPatch] = [],
 ) -> Layout fails LayoutError {
   claim succeeds
-    == (heads.size > 0 and heads_fit(length, heads) and flaws_fit(length, splice, worn))
+    == (0 < heads.size <= max_heads
+      and heads_fit(length, heads)
+      and flaws_fit(length, splice, worn))
   claim if succeeds { result.length == length and result.heads == heads }
 
   check_heads(length, heads)
@@ -67,9 +74,10 @@ spec fn flaws_fit(length: Cells, splice: Splice?, worn: [WornPatch]) -> Bool {
 }
 
 fn check_heads(length: Cells, heads: [Cells]) fails LayoutError {
-  claim succeeds == (heads.size > 0 and heads_fit(length, heads))
+  claim succeeds == (0 < heads.size <= max_heads and heads_fit(length, heads))
 
   if heads.is_empty() { fail :no_heads }
+  if heads.size > max_heads { fail :too_many_heads }
   for i, distance in heads {
     invariant heads_fit(length, heads[..i])
 

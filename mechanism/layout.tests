@@ -4,6 +4,7 @@ test "heads may come within a head's width of the record head, on either side" {
 
 test "a layout that can't be built is refused, and the head is named" {
   expect Layout(100, []) fails :no_heads
+  expect Layout(9000, List.filled_by(2049, i => Cells(32 + i))) fails :too_many_heads
   expect Layout(100, [31]) fails :head_does_not_fit(0)
   expect Layout(100, [40, 69]) fails :head_does_not_fit(1)
   expect Layout(0, [0]) fails :head_does_not_fit(0)

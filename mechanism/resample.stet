@@ -51,17 +51,17 @@ fn design_weights(phase: Int) -> Weights {
 
 inline fn weights_at(fraction: Fraction) -> Weights { kernel[fraction >> (step_bits - phase_bits)] }
 
-// Rounds a sum of weighted samples to the nearest sample, which may be beyond full scale.
-inline fn unweighted(sum: i32) -> Int {
-  claim result.abs() <= 1 << 17
+// Filtering can take a signal beyond full scale.
+pub type HeadSignal = i32 where -(1 << 17) <= it <= 1 << 17
 
-  (Int(sum) + (1 << (weight_bits - 1))) >> weight_bits
+// Rounds a sum of weighted samples to the nearest whole number.
+inline fn unweighted(sum: i32) -> HeadSignal {
+  i32((Int(sum) + (1 << (weight_bits - 1))) >> weight_bits)
 }
 
 // Returns what a playback head picks up from the cells under it, which are given oldest first.
-pub inline fn pick_up(cells: [Sample], fraction: Fraction) -> Int {
+pub inline fn pick_up(cells: [Sample], fraction: Fraction) -> HeadSignal {
   require cells.size == head_width
-  claim result.abs() <= 1 << 17
 
   weights = weights_at(fraction)
 
@@ -89,9 +89,7 @@ pub inline fn RecordHead.record(edit self, sample: Sample, speed: Speed, fractio
 }
 
 // Moves the tape on by a cell, and returns the signal in the one that leaves the head.
-pub inline fn RecordHead.release(edit self) -> Int {
-  claim result.abs() <= 1 << 17
-
+pub inline fn RecordHead.release(edit self) -> HeadSignal {
   finished = @sums[0]
   var moved = [i32(0); head_width]
   for k in 0..head_width {

@@ -1,12 +1,14 @@
 // The loop of tape, as it moves past the heads.
 import ./layout { Layout }
-import ./resample { RecordHead, head_width, pick_up, trailing_cells }
+import ./mixer { Fader }
+import ./motor { Motor }
+import ./resample { HeadSignal, RecordHead, head_width, pick_up, trailing_cells }
 import ./transport { Transport }
-import ./units { Cells, Gain, Sample, Speed, clipped, scaled }
+import ./units { Cells, NarrowGain, Sample, Speed, clipped, max_batch, scaled }
 import ./wear { Coating, coat_loop }
 
 pub type Tape {
-  pub readonly transport: Transport,
+  transport: Transport,
   record_head: RecordHead,
   coatings: List<Coating>,
 
@@ -24,23 +26,48 @@ pub fn Tape.new(layout: Layout) -> Tape {
   }
 }
 
-// Moves the tape for one sample. `kept` is how much of the last lap gets past the erase head.
-pub inline fn Tape.advance(edit self, speed: Speed, kept: Gain) {
-  if not @transport.advance(speed) { return }
-  cell = @transport.cell_at(trailing_cells + 1)
-  signal = @record_head.release() + scaled(@cells[cell], kept)
-  recorded = clipped(@coatings[cell].hold(signal))
-  @cells[cell] = recorded
-  if cell < head_width { @cells[@transport.length + cell] = recorded }
-}
+// Where one sample left the tape.
+pub data Motion { speed: Speed, transport: Transport, is_new_cell: Bool }
 
-// Records the sample for which the tape has just advanced at this speed.
-pub inline fn Tape.record(edit self, sample: Sample, speed: Speed) {
-  @record_head.record(sample, speed, @transport.fraction)
+// Runs the motor and moves the tape for a batch, which then has to be recorded. `kept` is how much
+// of the last lap gets past the erase head.
+pub fn Tape.roll(edit self, edit motor: Motor, edit motions: [Motion], kept: Fader) {
+  require motions.size > 0
+
+  for edit motion in motions {
+    motor.run()
+    is_new_cell = @transport.advance(motor.speed)
+    motion = Motion { speed: motor.speed, transport: @transport, is_new_cell }
+  }
+
+  // This cell only holds earlier batches' sound, and the nearest head may be about to play it.
+  if motions[0].is_new_cell { @store(motions[0], @record_head.release(), kept.at(0)) }
 }
 
 // Returns the signal on the tape that has traveled this far from the record head.
-pub inline fn Tape.play(self, distance: Cells) -> Int {
-  first = @transport.cell_at(distance + trailing_cells)
-  pick_up(@cells[first..first + head_width], @transport.fraction)
+pub inline fn Tape.play(self, motion: Motion, distance: Cells) -> HeadSignal {
+  first = motion.transport.cell_at(distance + trailing_cells)
+  pick_up(@cells[first..first + head_width], motion.transport.fraction)
+}
+
+// Records a sample for each motion of the last `roll`.
+pub simd fn Tape.record(edit self, motions: [Motion], samples: [Sample], kept: Fader) {
+  require motions.size == samples.size, samples.size <= max_batch
+
+  // A local copy can stay in registers.
+  var head = copy @record_head
+  for i, motion in motions {
+    if i > 0 and motion.is_new_cell { @store(motion, head.release(), kept.at(i)) }
+    head.record(samples[i], motion.speed, motion.transport.fraction)
+  }
+
+  @record_head = head
+}
+
+// Writes the cell that this motion took out from under the record head.
+inline fn Tape.store(edit self, motion: Motion, signal: HeadSignal, kept: NarrowGain) {
+  cell = motion.transport.cell_at(trailing_cells + 1)
+  recorded = clipped(@coatings[cell].hold(signal + scaled(@cells[cell], kept)))
+  @cells[cell] = recorded
+  if cell < head_width { @cells[@transport.length + cell] = recorded }
 }

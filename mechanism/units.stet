@@ -20,15 +20,27 @@ pub const unity = 1 << 15
 pub type Level = Int where 0 <= it <= unity
 pub type Gain = Int where 0 <= it <= 2 * unity
 
+// The signal path works in 32 bits. A Signal has room for the sum of 2,048 heads.
+pub type Signal = i32 where -(1 << 28) <= it <= 1 << 28
+pub type NarrowGain = i32 where 0 <= it <= 2 * unity
+
 // Rounds toward zero, so that repeats fade to silence and don't stick at a faint buzz.
-pub fn scaled(signal: Int, gain: Gain) -> Int { signal * gain / unity }
+pub inline fn scaled(signal: Signal, gain: NarrowGain) -> i32 {
+  // In two halves, the product fits in 32 bits, so a vector holds twice as many.
+  signal / unity * gain + signal % unity * gain / unity
+}
 
 // One sample of 16-bit audio, or the magnetism in one cell.
 pub type Sample = i16
 
 // Clips a signal at full scale, as an overloaded circuit does.
-pub fn clipped(signal: Int) -> Sample {
+pub fn clipped(signal: i32) -> Sample {
   claim result == max(-32_768, min(signal, 32_767))
 
   i16(signal.clamp(-32_768, 32_767))
 }
+
+// Audio goes through the machine in batches, a stage at a time, so that each loop is small.
+pub const max_batch = 64
+pub type InBatch = Int where 0 <= it < max_batch
+pub type BatchSize = Int where 1 <= it <= max_batch

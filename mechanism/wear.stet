@@ -1,5 +1,5 @@
 // The splice and the worn patches. They belong to cells of the tape, and so travel with it.
-import ./units { Cells, Level, Sample, scaled, unity }
+import ./units { Cells, Level, Sample, Signal, scaled, unity }
 
 // Both kinds of flaw are worst at their center, and fade out over `reach` cells on either side. A
 // center is how far the tape has to travel, from new, to bring it under the record head.
@@ -10,10 +10,12 @@ pub data WornPatch { center: Cells, reach: Cells, loss: Level }
 // The joint in the loop. Its center holds no sound, but plays as `thump`, even on a blank tape.
 pub data Splice { center: Cells, reach: Cells, thump: Sample = 0 }
 
-// How much of a recording one cell holds, and what it adds.
-pub data Coating { level: u16 = unity, thump: Sample = 0 }
+type Retention = u16 where it <= unity
 
-pub fn Coating.hold(self, signal: Int) -> Int { scaled(signal, @level) + @thump }
+// How much of a recording one cell holds, and what it adds.
+pub type Coating { level: Retention = unity, thump: Sample = 0 }
+
+pub fn Coating.hold(self, signal: Signal) -> i32 { scaled(signal, @level) + @thump }
 
 // Returns each cell's coating. Where flaws overlap, each takes its share of what the others left.
 pub fn coat_loop(length: Cells, splice: Splice?, worn: [WornPatch]) -> List<Coating> {
@@ -31,8 +33,8 @@ fn add_flaw(edit coatings: [Coating], patch: WornPatch, thump: Sample) {
   for offset in -patch.reach..=patch.reach {
     depth = eased(unity - offset.abs() * unity / (patch.reach + 1))
     edit coating = coatings[(patch.center + offset).floor_mod(coatings.size)]
-    coating.level = u16(scaled(coating.level, unity - scaled(patch.loss, depth)))
-    coating.thump += i16(scaled(thump, depth))
+    coating.level = u16(Int(coating.level) * (unity - patch.loss * depth / unity) / unity)
+    coating.thump += i16(Int(thump) * depth / unity)
   }
 }
 

@@ -93,3 +93,14 @@ test "a stopped tape is silent, records nothing, and keeps its echo for later" {
   machine.turn(:speed(full_speed))
   expect played(edit machine, silence(300)) == played(edit never_stopped, silence(300))
 }
+
+test "the most heads that a machine can have don't overflow its mixer" {
+  layout = Layout(2200, List.filled_by(2048, i => tapeecho.Cells(100 + i)))
+  var machine = Machine(layout, 1, List.filled_by(2048, head => tapeecho.Knob.head(head, 0)))
+  machine.turn(:sound_on_sound(unity))
+  machine.turn(:echo(2 * unity))
+  loudest = List.filled(7000, i16(-32_768))
+  _ = played(edit machine, loudest)
+  for head in 0..2048 { machine.turn(:head(head, unity)) }
+  expect played(edit machine, loudest[..520]) == loudest[..520]
+}
