@@ -9,9 +9,12 @@ import ./mechanism/batch { Batch }
 import ./mechanism/layout
 import ./mechanism/mixer { Mixer }
 import ./mechanism/motor { Motor }
+import ./mechanism/rhythm
 import ./mechanism/tape { Tape }
 import ./mechanism/units
 import ./mechanism/wear
+
+pub type RunningSpeed = rhythm.RunningSpeed
 
 // One sample of 16-bit mono audio, at whatever rate you use.
 pub type Sample = units.Sample
@@ -35,6 +38,11 @@ pub type Layout = layout.Layout
 pub type LayoutError = layout.LayoutError
 pub type Splice = wear.Splice
 pub type WornPatch = wear.WornPatch
+
+pub type SpeedRange = rhythm.SpeedRange
+pub type Plan = rhythm.Plan
+pub type Tap = rhythm.Tap
+pub type RhythmError = rhythm.RhythmError
 
 // A knob, and where to turn it to.
 pub type Knob =
@@ -148,4 +156,23 @@ fn Machine.run(edit self, edit audio: [Sample]) {
     @batch.run(edit @motor, edit @tape, edit @mixer, edit audio[start..end])
     start = end
   }
+}
+
+// Chooses a speed, and a different head for each beat, so that the worst timing error is as small
+// as it can be. A beat is how many samples after a sound you want its echo. This allocates, so call
+// it away from the audio thread.
+pub fn plan_rhythm(layout: Layout, beats: [Size], speeds: SpeedRange = SpeedRange {}) -> Plan
+    fails RhythmError {
+  rhythm.closest_plan(layout, beats, speeds)
+}
+
+// Returns the knobs that play a plan for this layout: its speed, its heads on, and the rest off.
+// The plan's times hold for what's recorded once the motor is up to speed.
+pub fn knobs_for(layout: Layout, plan: Plan) -> List<Knob> {
+  require plan.taps.all(tap => tap.head < layout.heads.size)
+
+  var knobs = List.filled_by(layout.heads.size, head => Knob.head(head, 0))
+  for tap in plan.taps { knobs[tap.head] = :head(tap.head, unity) }
+  knobs.push(:speed(plan.speed))
+  knobs
 }

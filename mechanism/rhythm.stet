@@ -1,0 +1,118 @@
+// Chooses the speed and the heads that come closest to a rhythm.
+import ./layout { Layout }
+import ./units { Cells, Speed, full_speed, steps_per_cell }
+
+pub type RunningSpeed = Int where 1 <= it <= full_speed
+
+// The speeds that a plan may use. A slower tape gives longer delays, but is duller: at an eighth of
+// full speed, it holds about 2.5 kHz of audio that's sampled at 48 kHz.
+pub data SpeedRange { slowest: RunningSpeed = full_speed / 8, fastest: RunningSpeed = full_speed }
+  where slowest <= fastest
+
+// The head that plays one beat. Times are in samples, and `error` is positive if the echo is late.
+pub data Tap { head: Size, delay: Size, error: Int }
+
+// There's a tap for each beat, in order. `worst_error` is how far off the furthest one is.
+pub data Plan { speed: RunningSpeed, taps: List<Tap>, worst_error: Size }
+
+pub type RhythmError = no_beats | more_beats_than_heads | beats_out_of_order
+
+pub RhythmError is Shown {
+  fn text(self) -> Text {
+    match self {
+      :no_beats => "a rhythm needs a beat"
+      :more_beats_than_heads => "each beat needs a head of its own, and there aren't enough"
+      :beats_out_of_order => "the beats have to be in order of time"
+    }
+  }
+}
+
+// Returns how many samples it takes, at a steady speed, until the tape has gone this far.
+pub fn delay(distance: Cells, speed: RunningSpeed) -> Size {
+  claim (result - 1) * speed < distance * steps_per_cell <= result * speed
+
+  (distance * steps_per_cell).ceil_div(speed)
+}
+
+pub fn closest_plan(layout: Layout, beats: [Size], speeds: SpeedRange) -> Plan fails RhythmError {
+  if beats.is_empty() { fail :no_beats }
+  if beats.size > layout.heads.size { fail :more_beats_than_heads }
+  if not beats.is_sorted() { fail :beats_out_of_order }
+
+  request = Request { heads: layout.heads, beats }
+  worst_error = request.least_tolerance(speeds)
+  fit = request.fastest_fit(speeds, worst_error) else panic("that tolerance can be met")
+  speed = request.slowest_speed(fit, speeds.slowest, worst_error)
+  taps = List.filled_by(beats.size, i => {
+    time = delay(layout.heads[fit.heads[i]], speed)
+    Tap { head: fit.heads[i], delay: time, error: time - beats[i] }
+  })
+
+  Plan { speed, taps, worst_error }
+}
+
+data Request { heads: [Cells], beats: [Size] }
+
+// A speed, and the head for each beat.
+data Fit { speed: RunningSpeed, heads: List<Size> }
+
+// Bisects for the smallest error that every beat can be brought within.
+fn Request.least_tolerance(self, speeds: SpeedRange) -> Size {
+  var low: Size = 0, high: Size = 1 << 56
+  while low < high {
+    middle = (low + high) / 2
+    if @fastest_fit(speeds, middle) is none { low = middle + 1 } else { high = middle }
+  }
+
+  high
+}
+
+// Finds the fastest, and so the brightest, way to play every beat within the tolerance.
+fn Request.fastest_fit(self, speeds: SpeedRange, tolerance: Size) -> Fit? {
+  var speed: Speed = speeds.fastest, heads = List.filled(@beats.size, Size(0))
+  while speed >= speeds.slowest {
+    next = @place_beats(speed, tolerance, edit heads)
+    if next == speed { return Fit { speed, heads } }
+    speed = next
+  }
+
+  none
+}
+
+// Gives each beat, from the last, the furthest head left that isn't too late for it. If that works,
+// it returns `speed`. Otherwise it returns the next slower speed that might work, or 0.
+//
+// Slowing down only makes echoes later, so a beat can never use a head beyond the one that it gets
+// here. If even that one is too early, no speed works until it's slow enough to mend that.
+fn Request.place_beats(self, speed: RunningSpeed, tolerance: Size, edit chosen: [Size]) -> Speed {
+  require chosen.size == @beats.size
+
+  var beats_left = @beats.size, heads_left = @heads.size
+  while beats_left > 0 {
+    if heads_left == 0 { return 0 }
+    (distance, beat) = (@heads[heads_left - 1], @beats[beats_left - 1])
+    error = delay(distance, speed) - beat
+    if error < -tolerance {
+      return max(distance * steps_per_cell - 1, 0) / (beat - tolerance - 1)
+    }
+
+    heads_left -= 1
+    if error <= tolerance {
+      beats_left -= 1
+      chosen[beats_left] = heads_left
+    }
+  }
+
+  speed
+}
+
+// Delays are rounded up, so the fastest fit is up to a sample early. This slows it until an echo is
+// about to be too late, which makes a rhythm that the heads can play exactly come out exact.
+fn Request.slowest_speed(self, fit: Fit, slowest: RunningSpeed, tolerance: Size) -> RunningSpeed {
+  var speed = slowest
+  for i, head in fit.heads {
+    speed = max(speed, (@heads[head] * steps_per_cell).ceil_div(@beats[i] + tolerance))
+  }
+
+  speed
+}

@@ -1,0 +1,98 @@
+// The speeds and heads that are chosen for rhythms.
+import random
+import tapeecho {
+  Cells, Layout, Machine, Plan, SpeedRange, Tap, full_speed, knobs_for, plan_rhythm,
+}
+import ./signals { click, peak, peak_time, played }
+
+fn four_heads() -> Layout { Layout(48_000, [3000, 6000, 9000, 12_000]) }
+
+test "a rhythm that the heads can play exactly is exact" {
+  taps = [Tap { head: 2, delay: 18_000, error: 0 }, Tap { head: 3, delay: 24_000, error: 0 }]
+  expect plan_rhythm(four_heads(), [18_000, 24_000])
+    == Plan { speed: full_speed / 2, taps, worst_error: 0 }
+}
+
+test "one that they can't is early and late by the same amount" {
+  plan = plan_rhythm(four_heads(), [15_000, 24_000])
+  expect plan.taps.map(tap => (tap.head, tap.error)) == [(1, 600), (2, -600)]
+  expect plan.worst_error == 600
+}
+
+test "a tie goes to the heads that let the tape run fastest" {
+  expect plan_rhythm(four_heads(), [12_000, 24_000]).taps.map(tap => tap.head) == [1, 3]
+}
+
+test "two beats at the same time get a head each" {
+  plan = plan_rhythm(four_heads(), [21_000, 21_000])
+  expect plan.taps.map(tap => (tap.head, tap.error)) == [(2, -3000), (3, 3000)]
+}
+
+test "a beat that's out of reach gets the nearest end of the machine's range" {
+  expect plan_rhythm(four_heads(), [0]).taps == [Tap { head: 0, delay: 3000, error: 3000 }]
+  expect plan_rhythm(four_heads(), [1 << 56]).worst_error == (1 << 56) - 96_000
+
+  longest = Layout(1 << 32, [(1 << 32) - 32])
+  expect plan_rhythm(longest, [1 << 56], SpeedRange { slowest: 1 }).worst_error == 32 * full_speed
+}
+
+test "a rhythm that can't be planned is refused" {
+  expect plan_rhythm(four_heads(), []) fails :no_beats
+  expect plan_rhythm(four_heads(), [1, 2, 3, 4, 5]) fails :more_beats_than_heads
+  expect plan_rhythm(four_heads(), [2, 1]) fails :beats_out_of_order
+}
+
+fn rising(edit rng: random.Rng, count: Int, least_gap: Int, spread: Int) -> List<Cells> {
+  var total = 0
+  List.filled_by(count, _ => {
+    total += least_gap + rng.below(spread)
+    Cells(total)
+  })
+}
+
+// Tries every way of giving the beats different heads, even out of order.
+fn least_error(delays: [Int], beats: [Size]) -> Int {
+  beat = beats.first() else return 0
+  var best = Int.max_value()
+  for i, delay in delays {
+    others = delays[..i] + delays[i + 1..]
+    best = min(best, max((delay - beat).abs(), least_error(others, beats[1..])))
+  }
+
+  best
+}
+
+// At a crawl, a hundred speeds cover a wide range of delays, so all of them can be tried.
+test "no speed and no choice of heads is closer than the plan" (seed: u32) {
+  var rng = random.new(seed)
+  layout = Layout(1000, rising(edit rng, 4, 32, 100))
+  beats = rising(edit rng, 1 + rng.below(4), 0, 60_000_000).map(beat => Size(beat))
+  plan = plan_rhythm(layout, beats, SpeedRange { slowest: 20, fastest: 120 })
+
+  var best = Int.max_value()
+  for speed in 20..=120 {
+    delays = layout.heads.map(distance => (distance * full_speed + speed - 1) / speed)
+    best = min(best, least_error(delays, beats))
+  }
+
+  expect plan.worst_error == best and plan.taps.map(tap => tap.error.abs()).max() == best
+}
+
+test "the machine plays a plan with the errors that the plan states" (seed: u32) {
+  var rng = random.new(seed)
+  layout = Layout(700, rising(edit rng, 4, 70, 60))
+  beats = rising(edit rng, 1 + rng.below(4), 0, 400).map(beat => Size(beat))
+  plan = plan_rhythm(layout, beats, SpeedRange { slowest: full_speed / 3 })
+  var machine = Machine(layout, 1000, knobs_for(layout, plan) + [:dry(0)])
+  var output = played(edit machine, click(1700))
+
+  ringing = 33 * full_speed / plan.speed
+  for i, tap in plan.taps {
+    time = beats[i] + tap.error
+    edit echo = output[time - ringing..time + ringing]
+    expect ringing - 1 <= peak_time(echo) <= ringing
+    echo.fill(0)
+  }
+
+  expect peak(output) == 0
+}
