@@ -35,6 +35,32 @@ pub fn delay(distance: Cells, speed: RunningSpeed) -> Size {
 }
 
 pub fn closest_plan(layout: Layout, beats: [Size], speeds: SpeedRange) -> Plan fails RhythmError {
+  claim succeeds == (0 < beats.size <= layout.heads.size and beats.is_sorted())
+  claim terminates
+  claim if succeeds {
+    speeds.slowest <= result.speed <= speeds.fastest
+      and plays(
+        layout.heads,
+        beats,
+        result.speed,
+        result.taps.map(tap => tap.head),
+        result.worst_error,
+      )
+  }
+
+  // The stated errors are the real ones.
+  claim if succeeds {
+    every i, tap in result.taps {
+      is_near(layout.heads[tap.head], result.speed, tap.delay, 0)
+        and tap.delay == beats[i] + tap.error
+    }
+  }
+
+  // Nothing else is closer, even by a sample.
+  claim if succeeds {
+    is_impossible(layout.heads, beats, speeds.slowest, speeds.fastest, result.worst_error - 1)
+  }
+
   if beats.is_empty() { fail :no_beats }
   if beats.size > layout.heads.size { fail :more_beats_than_heads }
   if not beats.is_sorted() { fail :beats_out_of_order }
@@ -51,15 +77,23 @@ pub fn closest_plan(layout: Layout, beats: [Size], speeds: SpeedRange) -> Plan f
   Plan { speed, taps, worst_error }
 }
 
-data Request { heads: [Cells], beats: [Size] }
+type Request { heads: [Cells], beats: [Size] }
+  claim @beats.size > 0
+  claim every i in 0..@heads.size {
+    @heads[i] > 0 and every j in 0..i { @heads[j] < @heads[i] }
+  }
 
 // A speed, and the head for each beat.
 data Fit { speed: RunningSpeed, heads: List<Size> }
 
 // Bisects for the smallest error that every beat can be brought within.
 fn Request.least_tolerance(self, speeds: SpeedRange) -> Size {
+  claim is_impossible(@heads, @beats, speeds.slowest, speeds.fastest, result - 1)
+
   var low: Size = 0, high: Size = 1 << 56
   while low < high {
+    invariant is_impossible(@heads, @beats, speeds.slowest, speeds.fastest, low - 1)
+
     middle = (low + high) / 2
     if @fastest_fit(speeds, middle) is none { low = middle + 1 } else { high = middle }
   }
@@ -69,8 +103,17 @@ fn Request.least_tolerance(self, speeds: SpeedRange) -> Size {
 
 // Finds the fastest, and so the brightest, way to play every beat within the tolerance.
 fn Request.fastest_fit(self, speeds: SpeedRange, tolerance: Size) -> Fit? {
+  claim if result is some(fit) {
+    speeds.slowest <= fit.speed <= speeds.fastest
+      and plays(@heads, @beats, fit.speed, fit.heads, tolerance)
+  } else {
+    is_impossible(@heads, @beats, speeds.slowest, speeds.fastest, tolerance)
+  }
+
   var speed: Speed = speeds.fastest, heads = List.filled(@beats.size, Size(0))
   while speed >= speeds.slowest {
+    invariant is_impossible(@heads, @beats, speed + 1, speeds.fastest, tolerance)
+
     next = @place_beats(speed, tolerance, edit heads)
     if next == speed { return Fit { speed, heads } }
     speed = next
@@ -86,14 +129,31 @@ fn Request.fastest_fit(self, speeds: SpeedRange, tolerance: Size) -> Fit? {
 // here. If even that one is too early, no speed works until it's slow enough to mend that.
 fn Request.place_beats(self, speed: RunningSpeed, tolerance: Size, edit chosen: [Size]) -> Speed {
   require chosen.size == @beats.size
+  claim result <= speed
+  claim if result == speed { plays(@heads, @beats, speed, chosen, tolerance) }
+  claim is_impossible(@heads, @beats, result + 1, speed, tolerance)
 
   var beats_left = @beats.size, heads_left = @heads.size
   while beats_left > 0 {
+    invariant every i in beats_left..@beats.size {
+      heads_left <= chosen[i] < @heads.size
+        and is_near(@heads[chosen[i]], speed, @beats[i], tolerance)
+        and (i == beats_left or chosen[i - 1] < chosen[i])
+    }
+
+    invariant every slower in 1..=speed {
+      every other: List<Size> {
+        if beats_left > 0 and plays(@heads, @beats, slower, other, tolerance) {
+          other[beats_left - 1] < heads_left
+        }
+      }
+    }
+
     if heads_left == 0 { return 0 }
     (distance, beat) = (@heads[heads_left - 1], @beats[beats_left - 1])
     error = delay(distance, speed) - beat
     if error < -tolerance {
-      return max(distance * steps_per_cell - 1, 0) / (beat - tolerance - 1)
+      return (distance * steps_per_cell - 1) / (beat - tolerance - 1)
     }
 
     heads_left -= 1
@@ -109,10 +169,51 @@ fn Request.place_beats(self, speed: RunningSpeed, tolerance: Size, edit chosen: 
 // Delays are rounded up, so the fastest fit is up to a sample early. This slows it until an echo is
 // about to be too late, which makes a rhythm that the heads can play exactly come out exact.
 fn Request.slowest_speed(self, fit: Fit, slowest: RunningSpeed, tolerance: Size) -> RunningSpeed {
+  proved require slowest <= fit.speed and plays(@heads, @beats, fit.speed, fit.heads, tolerance)
+  claim slowest <= result <= fit.speed and plays(@heads, @beats, result, fit.heads, tolerance)
+
   var speed = slowest
   for i, head in fit.heads {
+    invariant slowest <= speed <= fit.speed
+    invariant every j in 0..i {
+      has_reached(@heads[fit.heads[j]], speed, @beats[j] + tolerance)
+    }
+
     speed = max(speed, (@heads[head] * steps_per_cell).ceil_div(@beats[i] + tolerance))
   }
 
   speed
+}
+
+// The claims above are written in terms of these definitions.
+
+spec fn has_reached(distance: Int, speed: Int, time: Int) -> Bool {
+  speed * time >= distance * steps_per_cell
+}
+
+// Whether the tape first reaches a head within `tolerance` samples of a beat.
+spec fn is_near(distance: Int, speed: Int, beat: Int, tolerance: Int) -> Bool {
+  has_reached(distance, speed, beat + tolerance)
+    and not has_reached(distance, speed, beat - tolerance - 1)
+}
+
+// Whether each beat has a head that's near it, and is further along than that of the beat before.
+spec fn plays(heads: [Cells], beats: [Size], speed: Int, chosen: [Size], tolerance: Int) -> Bool {
+  chosen.size == beats.size and every i in 0..beats.size {
+    chosen[i] < heads.size
+      and is_near(heads[chosen[i]], speed, beats[i], tolerance)
+      and (i == 0 or chosen[i - 1] < chosen[i])
+  }
+}
+
+spec fn is_impossible(
+  heads: [Cells],
+  beats: [Size],
+  slowest: Int,
+  fastest: Int,
+  tolerance: Int,
+) -> Bool {
+  every speed in slowest..=fastest {
+    every chosen: List<Size> { not plays(heads, beats, speed, chosen, tolerance) }
+  }
 }
