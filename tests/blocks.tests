@@ -1,13 +1,15 @@
 // Blocks of any size, and the knob movements inside them.
 import tapeecho { Layout, Machine, Movement, Sample, full_speed, unity }
-import ./performance { Performance }
+import ./performance { Nearest, Performance }
 import ./signals { played, tone }
 
-fn new_machine() -> Machine { Machine(Layout(150, [32, 57, 118]), 20, [:feedback(unity)]) }
+fn new_machine(nearest: Nearest) -> Machine {
+  Machine(Layout(nearest + 118, [nearest, nearest + 25, nearest + 86]), 20, [:feedback(unity)])
+}
 
 // Plays blocks of these sizes, and then the rest as one block.
-fn in_blocks(performance: Performance, sizes: [Int]) -> List<Sample> {
-  var machine = new_machine(), audio = copy performance.audio, start = 0
+fn in_blocks(nearest: Nearest, performance: Performance, sizes: [Int]) -> List<Sample> {
+  var machine = new_machine(nearest), audio = copy performance.audio, start = 0
   for size in sizes + [audio.size] {
     end = min(start + size, audio.size)
     movements = performance.movements
@@ -21,20 +23,30 @@ fn in_blocks(performance: Performance, sizes: [Int]) -> List<Sample> {
   audio
 }
 
-test "uneven and empty blocks give the same samples as one block" (seed: u32, sizes: List<u8>) {
+test "uneven and empty blocks give the same samples as one block" (
+  seed: u32,
+  sizes: List<u8>,
+  nearest: Nearest,
+) {
   performance = Performance(seed, 500)
-  expect in_blocks(performance, sizes.map(size => Int(size))) == in_blocks(performance, [])
+  expect in_blocks(nearest, performance, sizes.map(size => Int(size)))
+    == in_blocks(nearest, performance, [])
 }
 
 test "so do a host's regular blocks" {
   performance = Performance(7, 3000)
+  nearest = each(32, 50, 95)
   size = each(1, 2, 31, 64, 441, 1024)
-  expect in_blocks(performance, List.filled(3000 / size, size)) == in_blocks(performance, [])
+  expect in_blocks(nearest, performance, List.filled(3000 / size, size))
+    == in_blocks(nearest, performance, [])
 }
 
-test "a movement is the same as turning the knob just before its sample" (seed: u32) {
+test "a movement is the same as turning the knob just before its sample" (
+  seed: u32,
+  nearest: Nearest,
+) {
   performance = Performance(seed, 300)
-  var machine = new_machine(), output = List<Sample>()
+  var machine = new_machine(nearest), output = List<Sample>()
   for at, sample in performance.audio {
     for movement in performance.movements {
       if movement.at == at { machine.turn(movement.knob) }
@@ -43,11 +55,11 @@ test "a movement is the same as turning the knob just before its sample" (seed: 
     output.append(played(edit machine, [sample]))
   }
 
-  expect output == in_blocks(performance, [])
+  expect output == in_blocks(nearest, performance, [])
 }
 
 test "a bad movement is refused before anything has changed" {
-  var machine = new_machine(), block = tone(100, 9)
+  var machine = new_machine(32), block = tone(100, 9)
   first = Movement { at: 50, knob: :speed(full_speed / 2) }
   expect machine.process(edit block, [first, Movement { ..first, at: 49 }]) fails :out_of_order(1)
   expect machine.process(edit block, [first, Movement { ..first, at: 100 }]) fails :outside_block(1)
@@ -55,6 +67,6 @@ test "a bad movement is refused before anything has changed" {
     3
   )
 
-  var untouched = new_machine()
+  var untouched = new_machine(32)
   expect played(edit machine, block) == played(edit untouched, tone(100, 9))
 }

@@ -4,7 +4,7 @@
 // recorded, and works out each cell from that history.
 import math { pi }
 import tapeecho { Knob, Layout, Machine, Splice, WornPatch }
-import ./performance { Performance }
+import ./performance { Nearest, Performance }
 
 const cell_steps = 16_777_216
 const one = 32_768
@@ -125,10 +125,15 @@ fn Model.tick(edit self, input: Int) -> Int {
   (@through(dry, input) + @through(echo, heard)).clamp(-32_768, 32_767)
 }
 
-test "the machine gives exactly the plain model's samples" (seed: u32, lag: u8, thump: i16?) {
+test "the machine gives exactly the plain model's samples" (
+  seed: u32,
+  lag: u8,
+  thump: i16?,
+  nearest: Nearest,
+) {
   splice = thump.map(height => Splice { center: 3, reach: 8, thump: height })
   worn = [WornPatch { center: 90, reach: 20, loss: 20_000 }]
-  layout = Layout(101, [32, 47, 69], splice, worn)
+  layout = Layout(nearest + 69, [nearest, nearest + 15, nearest + 37], splice, worn)
   performance = Performance(seed, 400)
 
   var machine = Machine(layout, Int(lag) + 1), output = copy performance.audio

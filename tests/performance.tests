@@ -2,13 +2,17 @@
 import random
 import tapeecho { Knob, Movement, Sample, full_speed, unity }
 
+// The first head's distance. It sets the size of a batch, from one sample to the most there can be.
+pub type Nearest = Int where 32 <= it <= 100
+
 pub data Performance { audio: List<Sample>, movements: List<Movement> }
 
 pub fn Performance.new(seed: u32, size: Size) -> Performance {
   var rng = random.new(seed), movements = List<Movement>()
+  spacing = if seed % 2 == 0 { 30 } else { 100 }
   for at in 0..size {
     // Several knobs are sometimes turned on the same sample.
-    if rng.below(30) == 0 {
+    if rng.below(spacing) == 0 {
       for _ in 0..=rng.below(3) { movements.push(Movement { at, knob: any_knob(edit rng) }) }
     }
   }
