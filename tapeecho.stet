@@ -14,8 +14,6 @@ import ./mechanism/tape { Tape }
 import ./mechanism/units
 import ./mechanism/wear
 
-pub type RunningSpeed = rhythm.RunningSpeed
-
 // One sample of 16-bit mono audio, at whatever rate you use.
 pub type Sample = units.Sample
 
@@ -39,6 +37,7 @@ pub type LayoutError = layout.LayoutError
 pub type Splice = wear.Splice
 pub type WornPatch = wear.WornPatch
 
+pub type RunningSpeed = rhythm.RunningSpeed
 pub type SpeedRange = rhythm.SpeedRange
 pub type Plan = rhythm.Plan
 pub type Tap = rhythm.Tap
@@ -132,8 +131,12 @@ pub fn Machine.process(edit self, edit block: [Sample], movements: [Movement] = 
   claim never frees
   claim terminates
   claim if fails { identical(self, old self) and block == old block }
+  claim succeeds
+    == every i in 0..movements.size { is_acceptable(@layout, block.size, movements, i) }
 
   for i, movement in movements {
+    invariant every j in 0..i { is_acceptable(@layout, block.size, movements, j) }
+
     @check(movement.knob)
     if movement.at >= block.size { fail :outside_block(i) }
     if i > 0 and movement.at < movements[i - 1].at { fail :out_of_order(i) }
@@ -147,6 +150,13 @@ pub fn Machine.process(edit self, edit block: [Sample], movements: [Movement] = 
   }
 
   @run(edit block[done..])
+}
+
+spec fn is_acceptable(layout: Layout, block_size: Int, movements: [Movement], i: Int) -> Bool {
+  movement = movements.get(i) else return false
+  movement.at < block_size
+    and (i == 0 or movements[i - 1].at <= movement.at)
+    and not (movement.knob is :head(head, _) and head >= layout.heads.size)
 }
 
 fn Machine.run(edit self, edit audio: [Sample]) {

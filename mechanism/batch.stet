@@ -54,7 +54,7 @@ pub fn Batch.run(
 }
 
 simd fn Batch.play(edit self, tape: Tape, distance: Cells, level: Fader, size: BatchSize) {
-  for i in 0..size { @picked[i] = i32(tape.play(@motions[i], distance)) }
+  for i in 0..size { @picked[i] = tape.play(@motions[i], distance) }
   for i in 0..size {
     @echoes[i] += scaled(@picked[i], level.at(i))
     @head_levels[i] += level.at(i)

@@ -37,6 +37,7 @@ pub fn delay(distance: Cells, speed: RunningSpeed) -> Size {
 pub fn closest_plan(layout: Layout, beats: [Size], speeds: SpeedRange) -> Plan fails RhythmError {
   claim succeeds == (0 < beats.size <= layout.heads.size and beats.is_sorted())
   claim terminates
+  claim never panics
   claim if succeeds {
     speeds.slowest <= result.speed <= speeds.fastest
       and plays(
@@ -78,7 +79,7 @@ pub fn closest_plan(layout: Layout, beats: [Size], speeds: SpeedRange) -> Plan f
 }
 
 type Request { heads: [Cells], beats: [Size] }
-  claim @beats.size > 0
+  claim 0 < @beats.size <= @heads.size
   claim every i in 0..@heads.size {
     @heads[i] > 0 and every j in 0..i { @heads[j] < @heads[i] }
   }
@@ -89,9 +90,13 @@ data Fit { speed: RunningSpeed, heads: List<Size> }
 // Bisects for the smallest error that every beat can be brought within.
 fn Request.least_tolerance(self, speeds: SpeedRange) -> Size {
   claim is_impossible(@heads, @beats, speeds.slowest, speeds.fastest, result - 1)
+  claim not is_impossible(@heads, @beats, speeds.slowest, speeds.fastest, result)
 
+  // No beat or delay is longer than this, so any heads would meet it.
   var low: Size = 0, high: Size = 1 << 56
+  prove plays(@heads, @beats, speeds.fastest, List.filled_by(@beats.size, i => Size(i)), high)
   while low < high {
+    invariant not is_impossible(@heads, @beats, speeds.slowest, speeds.fastest, high)
     invariant is_impossible(@heads, @beats, speeds.slowest, speeds.fastest, low - 1)
 
     middle = (low + high) / 2

@@ -4,7 +4,7 @@ import ./mixer { Fader }
 import ./motor { Motor }
 import ./resample { HeadSignal, RecordHead, head_width, pick_up, trailing_cells }
 import ./transport { Transport }
-import ./units { Cells, NarrowGain, Sample, Speed, clipped, max_batch, scaled }
+import ./units { Cells, NarrowGain, Sample, Speed, clipped, max_batch, scaled, steps_per_cell }
 import ./wear { Coating, coat_loop }
 
 pub type Tape {
@@ -34,14 +34,30 @@ pub data Motion { speed: Speed, transport: Transport, is_new_cell: Bool }
 pub fn Tape.roll(edit self, edit motor: Motor, edit motions: [Motion], kept: Fader) {
   require motions.size > 0
 
-  for edit motion in motions {
+  // Each sample moves the tape on from the last by exactly its speed.
+  spec start = old @transport
+  claim every i in 0..motions.size { follows(start, motions, i) }
+  claim @transport == motions[motions.size - 1].transport
+
+  for i in 0..motions.size {
+    invariant every j in 0..i { follows(start, motions, j) }
+    invariant @transport == if i == 0 { start } else { motions[i - 1].transport }
+
     motor.run()
     is_new_cell = @transport.advance(motor.speed)
-    motion = Motion { speed: motor.speed, transport: @transport, is_new_cell }
+    motions[i] = Motion { speed: motor.speed, transport: @transport, is_new_cell }
   }
 
   // This cell only holds earlier batches' sound, and the nearest head may be about to play it.
   if motions[0].is_new_cell { @store(motions[0], @record_head.release(), kept.at(0)) }
+}
+
+spec fn follows(start: Transport, motions: [Motion], i: Int) -> Bool {
+  motion = motions.get(i) else return false
+  before = if i == 0 { start } else { motions[i - 1].transport }
+  motion.transport.length == before.length
+    and motion.transport.position()
+      == (before.position() + motion.speed) % (before.length * steps_per_cell)
 }
 
 // Returns the signal on the tape that has traveled this far from the record head.

@@ -26,6 +26,8 @@ pub type NarrowGain = i32 where 0 <= it <= 2 * unity
 
 // Rounds toward zero, so that repeats fade to silence and don't stick at a faint buzz.
 pub inline fn scaled(signal: Signal, gain: NarrowGain) -> i32 {
+  claim result == Int(signal) * gain / unity
+
   // In two halves, the product fits in 32 bits, so a vector holds twice as many.
   signal / unity * gain + signal % unity * gain / unity
 }
