@@ -79,8 +79,6 @@ fn check_heads(length: Cells, heads: [Cells]) fails LayoutError {
   if heads.is_empty() { fail :no_heads }
   if heads.size > max_heads { fail :too_many_heads }
   for i, distance in heads {
-    invariant heads_fit(length, heads[..i])
-
     // Any closer, and it would play cells that are still being recorded.
     if not head_width <= distance <= length - head_width { fail :head_does_not_fit(i) }
     if i > 0 and distance <= heads[i - 1] { fail :head_out_of_order(i) }

@@ -96,7 +96,6 @@ fn Request.least_tolerance(self, speeds: SpeedRange) -> Size {
   var low: Size = 0, high: Size = 1 << 56
   prove plays(@heads, @beats, speeds.fastest, List.filled_by(@beats.size, i => Size(i)), high)
   while low < high {
-    invariant not is_impossible(@heads, @beats, speeds.slowest, speeds.fastest, high)
     invariant is_impossible(@heads, @beats, speeds.slowest, speeds.fastest, low - 1)
 
     middle = (low + high) / 2
@@ -117,6 +116,7 @@ fn Request.fastest_fit(self, speeds: SpeedRange, tolerance: Size) -> Fit? {
 
   var speed: Speed = speeds.fastest, heads = List.filled(@beats.size, Size(0))
   while speed >= speeds.slowest {
+    // Every faster speed has been ruled out.
     invariant is_impossible(@heads, @beats, speed + 1, speeds.fastest, tolerance)
 
     next = @place_beats(speed, tolerance, edit heads)
@@ -146,6 +146,7 @@ fn Request.place_beats(self, speed: RunningSpeed, tolerance: Size, edit chosen: 
         and (i == beats_left or chosen[i - 1] < chosen[i])
     }
 
+    // No fit, at this speed or a slower one, gives the next beat a head that's been passed.
     invariant every slower in 1..=speed {
       every other: List<Size> {
         if beats_left > 0 and plays(@heads, @beats, slower, other, tolerance) {
@@ -179,7 +180,6 @@ fn Request.slowest_speed(self, fit: Fit, slowest: RunningSpeed, tolerance: Size)
 
   var speed = slowest
   for i, head in fit.heads {
-    invariant slowest <= speed <= fit.speed
     invariant every j in 0..i {
       has_reached(@heads[fit.heads[j]], speed, @beats[j] + tolerance)
     }

@@ -40,7 +40,6 @@ pub fn Tape.roll(edit self, edit motor: Motor, edit motions: [Motion], kept: Fad
   claim @transport == motions[motions.size - 1].transport
 
   for i in 0..motions.size {
-    invariant every j in 0..i { follows(start, motions, j) }
     invariant @transport == if i == 0 { start } else { motions[i - 1].transport }
 
     motor.run()
