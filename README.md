@@ -39,7 +39,7 @@ To hear it, `stet build demo/main.stet -o tmp/demo && tmp/demo` writes a tune wi
 | `plan_rhythm(layout, beats, speeds)` | Chooses a speed and a head for each beat, and states the errors. It uses an eighth of full speed and up, unless you give a `SpeedRange`. It allocates. |
 | `knobs_for(layout, plan)` | Returns the knobs that play a plan. It allocates. |
 
-With four heads and the knobs always moving, a sample takes about 40 ns on a recent x86-64 core, or 0.2% of it at 48 kHz. bench/main.stet measures that.
+With four heads and the knobs always moving, a sample takes 40 to 70 ns on a shared x86-64 core, or about 0.3% of it at 48 kHz. bench/main.stet measures that.
 
 ## What's proved
 - `process` and `turn` never allocate or free, and `process` always ends. It refuses movements exactly when one is out of order, outside the block or for a missing head, and then changes nothing.
