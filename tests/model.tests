@@ -1,9 +1,9 @@
 // A slow, plain machine that shares no code with the real one, and has to give the same samples.
 //
-// Its tape is one endless strip, with a new cell for each lap. It keeps everything that it ever
-// recorded, and works out each cell from that history.
+// Its tape is one endless strip, with a new cell for each lap. It keeps every cell that it ever
+// recorded, and works out each from the history of the samples that touched it.
 import math { pi }
-import tapeecho { Knob, Layout, Machine, Splice, WornPatch }
+import tapeecho { Cells, Knob, Layout, Machine, Splice, WornPatch }
 import ./performance { Nearest, Performance }
 
 const cell_steps = 16_777_216
@@ -56,30 +56,36 @@ fn after_wear(layout: Layout, cell: Int, signal: Int) -> Int {
   signal * (level * (one - depth) / one) / one + Int(splice.thump) * depth / one
 }
 
-// These are indexes into a model's levels, after those of its three heads.
-const feedback = 3
-const sound_on_sound = 4
-const send = 5
-const dry = 6
-const echo = 7
+// These are indexes into a model's levels.
+const feedback = 0
+const sound_on_sound = 1
+const send = 2
+const dry = 3
+const echo = 4
+const first_head = 5
 
 data Model {
   layout: Layout,
   inertia: Int,
   speed: Int = cell_steps,
   speed_knob: Int = cell_steps,
-  levels: List<Int> = [one, one, one, 0, 0, one, one, one],
-  level_knobs: List<Int> = [one, one, one, 0, 0, one, one, one],
+  levels: List<Int>,
+  level_knobs: List<Int>,
   position: Int = 0,
   total_recorded: Int = 0,
   history: List<(Int, Int)> = [],
   cells: Map<Int, Int> = Map(),
 }
 
+fn Model.new(layout: Layout, inertia: Int) -> Model {
+  levels: List<Int> = [0, 0, one, one, one] + List.filled(layout.heads.size, one)
+  Model { layout, inertia, levels, level_knobs: levels }
+}
+
 fn Model.turn(edit self, knob: Knob) {
   match knob {
     :speed(to) => @speed_knob = to
-    :head(head, to) => @level_knobs[head] = to
+    :head(head, to) => @level_knobs[first_head + head] = to
     :feedback(to) => @level_knobs[feedback] = to
     :sound_on_sound(to) => @level_knobs[sound_on_sound] = to
     :send(to) => @level_knobs[send] = to
@@ -104,6 +110,7 @@ fn Model.tick(edit self, input: Int) -> Int {
     fresh = unweighted(@history.sum(((position, dose)) => dose * weight(position, newest)))
     left_over = @through(sound_on_sound, @cell(newest - @layout.length))
     @cells[newest] = after_wear(@layout, newest, fresh + left_over).clamp(-32_768, 32_767)
+    @history.retain(((position, _)) => position / cell_steps + 16 > newest)
   }
 
   var heard = 0
@@ -114,15 +121,32 @@ fn Model.tick(edit self, input: Int) -> Int {
       sum += @cell(cell) * weight(at, cell)
     }
 
-    heard += @through(head, unweighted(sum))
+    heard += @through(first_head + head, unweighted(sum))
   }
 
   heard = heard * min(@speed / 8, one) / one
-  share = @levels[feedback] * one / max(@levels[..3].sum(), one)
+  share = @levels[feedback] * one / max(@levels[first_head..].sum(), one)
   before = @total_recorded.floor_div(cell_steps)
   @total_recorded += amplified(@through(send, input) + heard * share / one) * @speed
   @history.push((@position, @total_recorded.floor_div(cell_steps) - before))
   (@through(dry, input) + @through(echo, heard)).clamp(-32_768, 32_767)
+}
+
+fn expect_as_model(layout: Layout, inertia: Int, performance: Performance) {
+  var machine = Machine(layout, inertia), output = copy performance.audio
+  machine.process(edit output, performance.movements)
+
+  var model = Model(layout, inertia), turned = 0
+  for at, input in performance.audio {
+    while performance.movements.get(turned) is some(movement) and movement.at == at {
+      model.turn(movement.knob)
+      turned += 1
+    }
+
+    expect model.tick(input) == output[at]
+  }
+
+  expect machine.speed() == model.speed
 }
 
 test "the machine gives exactly the plain model's samples" (
@@ -134,17 +158,22 @@ test "the machine gives exactly the plain model's samples" (
   splice = thump.map(height => Splice { center: 3, reach: 8, thump: height })
   worn = [WornPatch { center: 90, reach: 20, loss: 20_000 }]
   layout = Layout(nearest + 69, [nearest, nearest + 15, nearest + 37], splice, worn)
-  performance = Performance(seed, 400)
+  expect_as_model(layout, Int(lag) + 1, Performance(seed, 400))
+}
 
-  var machine = Machine(layout, Int(lag) + 1), output = copy performance.audio
-  machine.process(edit output, performance.movements)
+test "so does a studio's machine, for more than a lap in one block" {
+  set_time_limit(120s)
+  splice = Splice { center: 30_000, reach: 100, thump: 1500 }
+  worn = List.filled_by(6, i => WornPatch { center: 9000 * i, reach: 5000, loss: 4000 * (i + 1) })
+  layout = Layout(48_000, [3000, 6000, 9000, 12_000, 33_000, 47_968], splice, worn)
+  expect_as_model(layout, 12_000, Performance(1, 120_000, layout.heads.size))
+}
 
-  var model = Model { layout, inertia: Int(lag) + 1 }
-  for at, input in performance.audio {
-    for movement in performance.movements {
-      if movement.at == at { model.turn(movement.knob) }
-    }
+test "so does a machine with the most heads there can be" {
+  set_time_limit(120s)
+  layout = Layout(2111, List.filled_by(2048, i => Cells(32 + i)))
 
-    expect model.tick(input) == output[at]
-  }
+  // It's quiet, so that clipping can't hide a head.
+  audio = Performance(1, 2200).audio.map(sample => sample / 256)
+  expect_as_model(layout, 1, Performance { audio, movements: [] })
 }

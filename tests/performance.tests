@@ -1,4 +1,4 @@
-// Generated performances: loud noise, with the knobs of a machine with three heads turned over it.
+// Generated performances: loud noise, with a machine's knobs turned over it.
 import random
 import tapeecho { Knob, Movement, Sample, full_speed, unity }
 
@@ -7,23 +7,25 @@ pub type Nearest = Int where 32 <= it <= 100
 
 pub data Performance { audio: List<Sample>, movements: List<Movement> }
 
-pub fn Performance.new(seed: u32, size: Size) -> Performance {
+pub fn Performance.new(seed: u32, size: Size, head_count: Size = 3) -> Performance {
   var rng = random.new(seed), movements = List<Movement>()
   spacing = if seed % 2 == 0 { 30 } else { 100 }
   for at in 0..size {
     // Several knobs are sometimes turned on the same sample.
     if rng.below(spacing) == 0 {
-      for _ in 0..=rng.below(3) { movements.push(Movement { at, knob: any_knob(edit rng) }) }
+      for _ in 0..=rng.below(3) {
+        movements.push(Movement { at, knob: any_knob(edit rng, head_count) })
+      }
     }
   }
 
   Performance { audio: List.filled_by(size, _ => i16(rng.below(65_536) - 32_768)), movements }
 }
 
-fn any_knob(edit rng: random.Rng) -> Knob {
+fn any_knob(edit rng: random.Rng, head_count: Size) -> Knob {
   match rng.below(9) {
     0 | 1 => :speed(any_setting(edit rng, full_speed))
-    2 | 3 => :head(rng.below(3), any_setting(edit rng, unity))
+    2 | 3 => :head(rng.below(head_count), any_setting(edit rng, unity))
     4 => :feedback(any_setting(edit rng, 2 * unity))
     5 => :sound_on_sound(any_setting(edit rng, unity))
     6 => :send(any_setting(edit rng, 2 * unity))
