@@ -81,7 +81,7 @@ pub type Machine {
 pub fn Machine.new(take layout: Layout, inertia: Inertia, knobs: [Knob] = []) -> Machine
     fails KnobError {
   var machine = Machine {
-    motor: Motor { speed: full_speed, target: full_speed, inertia },
+    motor: Motor(full_speed, inertia),
     tape: Tape.new(layout),
     mixer: Mixer.new(layout.heads.size),
     batch: Batch.new(layout),
@@ -89,7 +89,7 @@ pub fn Machine.new(take layout: Layout, inertia: Inertia, knobs: [Knob] = []) ->
   }
 
   for knob in knobs { machine.turn(knob) }
-  machine.motor.speed = machine.motor.target
+  machine.motor = Motor(machine.motor.target, inertia)
   machine.mixer.settle()
   machine
 }

@@ -5,22 +5,40 @@ import ./units { Speed }
 // follows the knob at once.
 pub type Inertia = Int where 1 <= it
 
-pub data Motor { speed: Speed, target: Speed, inertia: Inertia }
+pub type Motor {
+  pub readonly speed: Speed,
+  pub target: Speed,
+  pub readonly inertia: Inertia,
+
+  // How far rounding has put the speed ahead of where it should be. `inertia` of these make a step.
+  pub readonly lead: Int,
+} where 0 <= lead < inertia
+
+pub fn Motor.new(speed: Speed, inertia: Inertia) -> Motor {
+  Motor { speed, target: speed, inertia, lead: 0 }
+}
 
 // Runs the motor for one sample.
 pub fn Motor.run(edit self) {
   claim @target == old @target and @inertia == old @inertia
-  claim if old @speed < @target { old @speed < @speed <= @target }
-  claim if old @speed > @target { @target <= @speed < old @speed }
-  claim if old @speed == @target { @speed == @target }
+  claim if old @speed <= @target { old @speed <= @speed <= @target }
+  claim if old @speed >= @target { @target <= @speed <= old @speed }
 
   // It makes one part in `inertia` of the change that's left, to within a step.
   claim ((@speed - old @speed) * @inertia - (@target - old @speed)).abs() < @inertia
 
-  // Rounding up makes the motor arrive. Rounding down would leave it just short for good.
-  if @speed < @target {
-    @speed += (@target - @speed).ceil_div(@inertia)
-  } else if @speed > @target {
-    @speed -= (@speed - @target).ceil_div(@inertia)
-  }
+  // Counting parts of a step, that's exact, so it gets closer in every sample until it's there.
+  claim @lag() == (old self).lag() - (old self).gap()
+
+  // What's rounded up is paid back later, or a heavy motor would rush through a small change.
+  due = (@target - @speed).abs() - @lead
+  steps = due.ceil_div(@inertia)
+  @lead = steps * @inertia - due
+  @speed += if @speed < @target { steps } else { -steps }
 }
+
+// The change that's left to make, in whole steps.
+pub spec fn Motor.gap(self) -> Int { (@target - @speed).abs() }
+
+// The same, in the finer units of `lead`.
+pub spec fn Motor.lag(self) -> Int { @gap() * @inertia + @lead }

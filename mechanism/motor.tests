@@ -1,19 +1,32 @@
 import ./units { full_speed }
 
-test "the motor makes 63% of a change in one time constant" {
-  var motor = Motor { speed: 0, target: full_speed, inertia: 4800 }
-  for _ in 0..4800 { motor.run() }
-  expect motor.speed * 100 / full_speed == 63
+fn speed_after(from: Speed, to: Speed, inertia: Inertia, samples: Size) -> Speed {
+  var motor = Motor(from, inertia)
+  motor.target = to
+  for _ in 0..samples { motor.run() }
+  motor.speed
 }
 
+test "the motor makes 63% of a change in one time constant" {
+  expect speed_after(0, full_speed, inertia: 4800, samples: 4800) * 100 / full_speed == 63
+}
+
+test "it does so for a small change too, up or down, however heavy it is" {
+  inertia = each(128, 4800, 48_000, 480_000)
+  change = each(-1, 1) * full_speed / each(2, 200, 1000, 10_000)
+  from = full_speed / 2
+  expect (speed_after(from, from + change, inertia, samples: inertia) - from) * 100 / change == 63
+}
+
+// It takes ln(full_speed) time constants, or 16.6, for the largest change to shrink to one step.
 test "the motor ends at exactly its target, from either side" {
-  var motor = Motor { speed: each(0, full_speed), target: 1_234_567, inertia: 500 }
-  for _ in 0..12 * 500 { motor.run() }
-  expect motor.speed == 1_234_567
+  expect speed_after(each(0, full_speed), 1_234_567, inertia: 500, samples: 18 * 500) == 1_234_567
 }
 
 test "a motor with an inertia of 1 follows the knob at once" (speed: Speed, target: Speed) {
-  var motor = Motor { speed, target, inertia: 1 }
-  motor.run()
-  expect motor.speed == target
+  expect speed_after(speed, target, inertia: 1, samples: 1) == target
+}
+
+test "the heaviest motor hardly moves" {
+  expect speed_after(0, full_speed, inertia: Int.max_value(), samples: 1000) == 1
 }

@@ -69,6 +69,7 @@ data Model {
   inertia: Int,
   speed: Int = cell_steps,
   speed_knob: Int = cell_steps,
+  total_lag: Int = 0,
   levels: List<Int>,
   level_knobs: List<Int>,
   position: Int = 0,
@@ -101,7 +102,9 @@ fn Model.through(self, knob: Int, signal: Int) -> Int { signal * @levels[knob] /
 
 fn Model.tick(edit self, input: Int) -> Int {
   lag = @speed_knob - @speed
-  @speed += lag.sign() * ((lag.abs() + @inertia - 1) / @inertia)
+  steps_taken = @total_lag.ceil_div(@inertia)
+  @total_lag += lag.abs()
+  @speed += lag.sign() * (@total_lag.ceil_div(@inertia) - steps_taken)
   for i, knob in @level_knobs { @levels[i] = knob.clamp(@levels[i] - 64, @levels[i] + 64) }
   @position += @speed
 
