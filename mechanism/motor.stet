@@ -1,6 +1,8 @@
 // A motor that follows its speed knob sluggishly.
 import ./units { Speed }
 
+part proofs/motor
+
 // The time constant in samples: how long the motor takes to make about 63% of a change. At 1 it
 // follows the knob at once.
 pub type Inertia = Int where 1 <= it
@@ -20,6 +22,7 @@ pub fn Motor.new(speed: Speed, inertia: Inertia) -> Motor {
 
 // Runs the motor for one sample.
 pub fn Motor.run(edit self) {
+  claim self == (old self).next()
   claim @target == old @target and @inertia == old @inertia
   claim if old @speed <= @target { old @speed <= @speed <= @target }
   claim if old @speed >= @target { @target <= @speed <= old @speed }
@@ -42,3 +45,41 @@ pub spec fn Motor.gap(self) -> Int { (@target - @speed).abs() }
 
 // The same, in the finer units of `lead`.
 pub spec fn Motor.lag(self) -> Int { @gap() * @inertia + @lead }
+
+// The motor one sample later.
+pub spec fn Motor.next(self) -> Motor {
+  opaque
+
+  claim result.target == @target and result.inertia == @inertia
+  claim result.lag() == @lag() - @gap() and result.gap() <= @gap()
+
+  lag = @lag() - @gap()
+  gap = lag / @inertia
+  speed = if @speed < @target { @target - gap } else { @target + gap }
+  Motor { ..self, speed, lead: lag % @inertia }
+}
+
+// The motor once it has been left to run.
+pub spec fn Motor.after(self, samples: Int) -> Motor {
+  claim result.target == @target and result.inertia == @inertia
+
+  if samples <= 0 { self } else { @after(samples - 1).next() }
+}
+
+pub proof fn arrives_and_stays(motor: Motor, samples: Int) {
+  require samples >= motor.lag()
+  claim motor.after(samples).speed == motor.target
+
+  lag_shrinks(motor, samples)
+}
+
+// After one time constant, 37% of any change is left, to the nearest percent and within two steps.
+// A light motor leaves less, down to nothing at an inertia of 1.
+pub proof fn makes_63_percent(motor: Motor) {
+  spec left = motor.after(motor.inertia).gap()
+  claim 1000 * (left - 2) < 375 * motor.gap()
+  claim if motor.inertia >= 128 { 1000 * (left + 2) > 365 * motor.gap() }
+
+  lag_after_time_constant(motor)
+  gap_follows_lag(motor.inertia, motor.gap(), motor.lag(), left, motor.after(motor.inertia).lag())
+}

@@ -1,0 +1,132 @@
+// With an inertia of m, the share of a change that's left after n samples is (1 - 1/m)^n. That lies
+// between the sums of the first five and the first six terms of its binomial series.
+part of motor
+
+// The first five terms, times 24 m^4.
+spec fn five_terms(m: Int, n: Int) -> Int {
+  24 * m * m * m * (m - n) + n * (n - 1) * (12 * m * m - (n - 2) * (4 * m - (n - 3)))
+}
+
+// The first six terms, times 120 m^5.
+spec fn six_terms(m: Int, n: Int) -> Int {
+  5 * m * five_terms(m, n) - n * (n - 1) * (n - 2) * (n - 3) * (n - 4)
+}
+
+proof fn series_step(m: Int, n: Int) {
+  require m >= 1, n >= 0
+  claim (m - 1) * five_terms(m, n) <= m * five_terms(m, n + 1)
+  claim (m - 1) * six_terms(m, n) >= m * six_terms(m, n + 1)
+
+  falling = n * (n - 1) * (n - 2) * (n - 3)
+  prove falling >= 0 and falling * (n - 4) >= 0 by {
+    if n >= 4 {
+      mul_nonnegative(n, n - 1)
+      mul_nonnegative(n * (n - 1), n - 2)
+      mul_nonnegative(n * (n - 1) * (n - 2), n - 3)
+      mul_nonnegative(falling, n - 4)
+    } else {
+      prove falling == 0 by { cases n == 0, n == 1, n == 2 }
+    }
+  }
+
+  prove m * five_terms(m, n + 1) - (m - 1) * five_terms(m, n) == falling
+  prove (m - 1) * six_terms(m, n) - m * six_terms(m, n + 1) == falling * (n - 4)
+}
+
+// If x shrinks by at least one part in m, and y by at most that, x doesn't overtake y.
+proof fn stays_below(m: Int, a: Int, x: Int, next_x: Int, b: Int, y: Int, next_y: Int) {
+  require m >= 1, a >= 0, b >= 0, a * x <= b * y
+  require m * next_x <= (m - 1) * x, (m - 1) * y <= m * next_y
+  claim a * next_x <= b * next_y
+
+  mul_monotonic(m * next_x, (m - 1) * x, a)
+  mul_monotonic(a * x, b * y, m - 1)
+  mul_monotonic((m - 1) * y, m * next_y, b)
+  cancel(m, a * next_x, b * next_y)
+}
+
+proof fn cancel(factor: Int, a: Int, b: Int) {
+  require factor >= 1, factor * a <= factor * b
+  claim a <= b
+}
+
+// Rounding adds less than 1 to the lag in each sample.
+proof fn lag_follows_series(motor: Motor, n: Int) {
+  spec m = Int(motor.inertia)
+
+  require n >= 0
+
+  claim five_terms(m, 0) * (motor.after(n).lag() - n) <= motor.lag() * five_terms(m, n)
+  claim motor.lag() * six_terms(m, n) <= six_terms(m, 0) * motor.after(n).lag()
+
+  if n > 0 {
+    (start, last, now) = (motor.lag(), motor.after(n - 1).lag(), motor.after(n).lag())
+    lag_follows_series(motor, n - 1)
+    series_step(m, n - 1)
+    series_ends(m)
+    lag_step(motor.after(n - 1))
+    stays_below(
+      m,
+      five_terms(m, 0),
+      last - (n - 1),
+      now - n,
+      start,
+      five_terms(m, n - 1),
+      five_terms(m, n),
+    )
+    stays_below(m, start, six_terms(m, n - 1), six_terms(m, n), six_terms(m, 0), last, now)
+  }
+}
+
+proof fn lag_step(motor: Motor) {
+  claim 0 <= motor.inertia * motor.next().lag() - (motor.inertia - 1) * motor.lag() < motor.inertia
+}
+
+proof fn series_ends(m: Int) {
+  require m >= 1
+  claim five_terms(m, 0) >= 1 and six_terms(m, 0) >= 1
+  claim 1000 * five_terms(m, m) <= 375 * five_terms(m, 0)
+  claim if m >= 128 { 1000 * six_terms(m, m) >= 365 * six_terms(m, 0) }
+
+  mul_monotonic(1, m, m)
+  mul_monotonic(1, m, m * m)
+  mul_monotonic(1, m, m * m * m)
+  mul_monotonic(1, m, m * m * m * m)
+  if m >= 128 {
+    mul_monotonic(128, m, m * m * m)
+    mul_monotonic(128, m, m * m * m * m)
+  }
+}
+
+proof fn lag_after_time_constant(motor: Motor) {
+  spec m = Int(motor.inertia)
+  claim 1000 * (motor.after(m).lag() - m) <= 375 * motor.lag()
+  claim if m >= 128 { 1000 * motor.after(m).lag() >= 365 * motor.lag() }
+
+  lag_follows_series(motor, m)
+  series_ends(m)
+  mul_monotonic(1000 * five_terms(m, m), 375 * five_terms(m, 0), motor.lag())
+  cancel(five_terms(m, 0), 1000 * (motor.after(m).lag() - m), 375 * motor.lag())
+  if m >= 128 {
+    mul_monotonic(365 * six_terms(m, 0), 1000 * six_terms(m, m), motor.lag())
+    cancel(six_terms(m, 0), 365 * motor.lag(), 1000 * motor.after(m).lag())
+  }
+}
+
+proof fn gap_follows_lag(m: Int, gap: Int, lag: Int, gap_left: Int, lag_left: Int) {
+  require m >= 1, 0 <= lag - gap * m < m, 0 <= lag_left - gap_left * m < m
+  claim if 1000 * (lag_left - m) <= 375 * lag { 1000 * (gap_left - 1) <= 375 * (gap + 1) } by {
+    cancel(m, 1000 * (gap_left - 1), 375 * (gap + 1))
+  }
+
+  claim if 1000 * lag_left >= 365 * lag { 1000 * (gap_left + 1) >= 365 * gap } by {
+    cancel(m, 365 * gap, 1000 * (gap_left + 1))
+  }
+}
+
+proof fn lag_shrinks(motor: Motor, n: Int) {
+  require n >= 0
+  claim motor.after(n).gap() == 0 or motor.after(n).lag() <= motor.lag() - n
+
+  if n > 0 { lag_shrinks(motor, n - 1) }
+}
