@@ -173,6 +173,14 @@ fn Machine.run(edit self, edit audio: [Sample]) {
 // it away from the audio thread.
 pub fn plan_rhythm(layout: Layout, beats: [Size], speeds: SpeedRange = SpeedRange {}) -> Plan
     fails RhythmError {
+  claim succeeds == (0 < beats.size <= layout.heads.size and beats.is_sorted())
+  claim terminates
+  claim never panics
+  claim if succeeds { speeds.slowest <= result.speed <= speeds.fastest }
+  claim if succeeds { result.states_its_errors(layout, beats) }
+  claim if succeeds { result.is_closest(layout, beats, speeds) }
+  claim if succeeds { result.wins_ties(layout, beats, speeds) }
+
   rhythm.closest_plan(layout, beats, speeds)
 }
 
@@ -180,6 +188,10 @@ pub fn plan_rhythm(layout: Layout, beats: [Size], speeds: SpeedRange = SpeedRang
 // The plan's times hold for what's recorded once the motor is up to speed.
 pub fn knobs_for(layout: Layout, plan: Plan) -> List<Knob> {
   require plan.taps.all(tap => tap.head < layout.heads.size)
+  claim result.size == layout.heads.size + 1 and result.last() == :speed(plan.speed)
+  claim every head in 0..layout.heads.size {
+    result[head] == :head(head, if plan.taps.any(tap => tap.head == head) { unity } else { 0 })
+  }
 
   var knobs = List.filled_by(layout.heads.size, head => Knob.head(head, 0))
   for tap in plan.taps { knobs[tap.head] = :head(tap.head, unity) }

@@ -38,29 +38,10 @@ pub fn closest_plan(layout: Layout, beats: [Size], speeds: SpeedRange) -> Plan f
   claim succeeds == (0 < beats.size <= layout.heads.size and beats.is_sorted())
   claim terminates
   claim never panics
-  claim if succeeds {
-    speeds.slowest <= result.speed <= speeds.fastest
-      and plays(
-        layout.heads,
-        beats,
-        result.speed,
-        result.taps.map(tap => tap.head),
-        result.worst_error,
-      )
-  }
-
-  // The stated errors are the real ones.
-  claim if succeeds {
-    every i, tap in result.taps {
-      is_near(layout.heads[tap.head], result.speed, tap.delay, 0)
-        and tap.delay == beats[i] + tap.error
-    }
-  }
-
-  // Nothing else is closer, even by a sample.
-  claim if succeeds {
-    is_impossible(layout.heads, beats, speeds.slowest, speeds.fastest, result.worst_error - 1)
-  }
+  claim if succeeds { speeds.slowest <= result.speed <= speeds.fastest }
+  claim if succeeds { result.states_its_errors(layout, beats) }
+  claim if succeeds { result.is_closest(layout, beats, speeds) }
+  claim if succeeds { result.wins_ties(layout, beats, speeds) }
 
   if beats.is_empty() { fail :no_beats }
   if beats.size > layout.heads.size { fail :more_beats_than_heads }
@@ -75,8 +56,37 @@ pub fn closest_plan(layout: Layout, beats: [Size], speeds: SpeedRange) -> Plan f
     Tap { head: fit.heads[i], delay: time, error: time - beats[i] }
   })
 
+  prove taps.map(tap => tap.head) == fit.heads
+  prove every faster in speed..=fit.speed {
+    plays(layout.heads, beats, faster, fit.heads, worst_error)
+  } by {
+    plays_between(request, fit, worst_error, speed, faster)
+  }
+
   Plan { speed, taps, worst_error }
 }
+
+// Each beat has its own head, and each delay is the first sample by which the tape has reached it.
+pub spec fn Plan.states_its_errors(self, layout: Layout, beats: [Size]) -> Bool {
+  plays(layout.heads, beats, @speed, @heads(), @worst_error) and every i, tap in @taps {
+    is_near(layout.heads[tap.head], @speed, tap.delay, 0) and tap.delay == beats[i] + tap.error
+  }
+}
+
+// Nothing else is closer, even by a sample.
+pub spec fn Plan.is_closest(self, layout: Layout, beats: [Size], speeds: SpeedRange) -> Bool {
+  is_impossible(layout.heads, beats, speeds.slowest, speeds.fastest, @worst_error - 1)
+}
+
+// If any heads would be as close on a faster tape, so would these.
+pub spec fn Plan.wins_ties(self, layout: Layout, beats: [Size], speeds: SpeedRange) -> Bool {
+  every faster in @speed..=speeds.fastest {
+    plays(layout.heads, beats, faster, @heads(), @worst_error)
+      or is_impossible(layout.heads, beats, faster, faster, @worst_error)
+  }
+}
+
+spec fn Plan.heads(self) -> [Size] { @taps.map(tap => tap.head) }
 
 type Request { heads: [Cells], beats: [Size] }
   claim 0 < @beats.size <= @heads.size
@@ -110,6 +120,7 @@ fn Request.fastest_fit(self, speeds: SpeedRange, tolerance: Size) -> Fit? {
   claim if result is some(fit) {
     speeds.slowest <= fit.speed <= speeds.fastest
       and plays(@heads, @beats, fit.speed, fit.heads, tolerance)
+      and is_impossible(@heads, @beats, fit.speed + 1, speeds.fastest, tolerance)
   } else {
     is_impossible(@heads, @beats, speeds.slowest, speeds.fastest, tolerance)
   }
@@ -221,4 +232,12 @@ spec fn is_impossible(
   every speed in slowest..=fastest {
     every chosen: List<Size> { not plays(heads, beats, speed, chosen, tolerance) }
   }
+}
+
+// Heads that fit at two speeds fit at any speed between them.
+proof fn plays_between(request: Request, fit: Fit, tolerance: Size, slow: Int, between: Int) {
+  require 1 <= slow <= between <= fit.speed
+  require plays(request.heads, request.beats, slow, fit.heads, tolerance)
+  require plays(request.heads, request.beats, fit.speed, fit.heads, tolerance)
+  claim plays(request.heads, request.beats, between, fit.heads, tolerance)
 }

@@ -36,6 +36,20 @@ test "a beat that's out of reach gets the nearest end of the machine's range" {
   expect plan_rhythm(longest, [1 << 56], SpeedRange { slowest: 1 }).worst_error == 32 * full_speed
 }
 
+test "a plan keeps to the caller's speeds, though others would be closer" {
+  speeds = SpeedRange { slowest: full_speed / 4, fastest: full_speed / 2 }
+  expect plan_rhythm(four_heads(), [4000], speeds).taps
+    == [Tap { head: 0, delay: 6000, error: 2000 }]
+  expect plan_rhythm(four_heads(), [60_000], speeds).taps
+    == [Tap { head: 3, delay: 48_000, error: -12_000 }]
+}
+
+test "a beat that every head can play goes to the furthest that the speeds allow" {
+  head = each(0..4)
+  speeds = SpeedRange { fastest: full_speed * (head + 1) / 8 + each(0, full_speed / 9) }
+  expect plan_rhythm(four_heads(), [24_000], speeds).taps == [Tap { head, delay: 24_000, error: 0 }]
+}
+
 test "a rhythm that can't be planned is refused" {
   expect plan_rhythm(four_heads(), []) fails :no_beats
   expect plan_rhythm(four_heads(), [1, 2, 3, 4, 5]) fails :more_beats_than_heads
