@@ -1,7 +1,7 @@
 // The parts of a machine that are fixed when it's built.
 import ./resample { head_width }
 import ./units { Cells }
-import ./wear { Splice, WornPatch }
+import ./wear { Splice, WornPatch, flaws_fit, is_on_loop }
 
 // The heads are mixed in 32 bits, which have room for this many.
 const max_heads = 2048
@@ -15,6 +15,7 @@ pub type Layout {
   pub readonly worn: List<WornPatch>,
 }
   claim 0 < @heads.size <= max_heads and heads_fit(@length, @heads)
+  claim flaws_fit(@length, @splice, @worn)
 
 // A number is an index into the list that was given.
 pub type LayoutError =
@@ -50,6 +51,7 @@ pub fn Layout.new(
       and heads_fit(length, heads)
       and flaws_fit(length, splice, worn))
   claim if succeeds { result.length == length and result.heads == heads }
+  claim if succeeds { result.splice == splice and result.worn == worn }
 
   check_heads(length, heads)
   if splice is some(joint) and not is_on_loop(length, joint.center, joint.reach) {
@@ -61,16 +63,6 @@ pub fn Layout.new(
   }
 
   Layout { length, heads, splice, worn }
-}
-
-// A flaw may lie across the start of the loop, but it can't overlap itself.
-fn is_on_loop(length: Cells, center: Cells, reach: Cells) -> Bool {
-  center < length and 2 * reach < length
-}
-
-spec fn flaws_fit(length: Cells, splice: Splice?, worn: [WornPatch]) -> Bool {
-  (if splice is some(joint) { is_on_loop(length, joint.center, joint.reach) } else { true })
-    and every patch in worn { is_on_loop(length, patch.center, patch.reach) }
 }
 
 fn check_heads(length: Cells, heads: [Cells]) fails LayoutError {
