@@ -6,7 +6,7 @@
 pub module
 
 import ./mechanism/batch { Batch }
-import ./mechanism/layout
+import ./mechanism/layout { heads_fit }
 import ./mechanism/mixer { Mixer }
 import ./mechanism/motor { Motor }
 import ./mechanism/rhythm
@@ -76,6 +76,7 @@ pub type Machine {
   mixer: Mixer,
   batch: Batch,
 }
+  claim @tape.is_ready() and heads_fit(@tape.transport.length, @batch.distances)
 
 // Builds a machine with a blank tape. These knobs are already set, and the motor is up to speed.
 pub fn Machine.new(take layout: Layout, inertia: Inertia, knobs: [Knob] = []) -> Machine

@@ -1,7 +1,7 @@
 // The signal path. It takes a short batch of audio through one stage at a time, so that each loop
 // fits in registers, and the mixing is done on vectors.
 import ./circuit
-import ./layout { Layout }
+import ./layout { Layout, heads_fit }
 import ./mixer { Fader, Mixer }
 import ./motor { Motor }
 import ./resample { HeadSignal, head_width }
@@ -12,7 +12,7 @@ import ./units { BatchSize, Cells, NarrowGain, Sample, Signal, clipped, max_batc
 // The arrays are scratch space. Nothing in them lasts from one batch to the next.
 pub type Batch {
   pub readonly limit: BatchSize,
-  distances: List<Cells>,
+  pub readonly distances: List<Cells>,
   motions: [Motion; max_batch],
   echoes: [Signal; max_batch] = [0; max_batch],
   head_levels: [i32; max_batch] = [0; max_batch],
@@ -38,6 +38,8 @@ pub fn Batch.run(
   edit audio: [Sample],
 ) {
   require 1 <= audio.size <= @limit
+  proved require tape.is_ready() and heads_fit(tape.transport.length, @distances)
+  claim tape.is_ready() and tape.transport.length == old tape.transport.length
 
   size = audio.size
   tape.roll(edit motor, edit @motions[..size], mixer.sound_on_sound)
@@ -54,6 +56,9 @@ pub fn Batch.run(
 }
 
 simd fn Batch.play(edit self, tape: Tape, distance: Cells, level: Fader, size: BatchSize) {
+  proved require distance + head_width <= tape.transport.length
+  proved require every i in 0..size { @motions[i].transport.length == tape.transport.length }
+
   for i in 0..size { @picked[i] = tape.play(@motions[i], distance) }
   for i in 0..size {
     @echoes[i] += scaled(@picked[i], level.at(i))

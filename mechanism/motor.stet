@@ -66,6 +66,11 @@ pub spec fn Motor.after(self, samples: Int) -> Motor {
   if samples <= 0 { self } else { @after(samples - 1).next() }
 }
 
+// How many steps of tape it pulls in that time.
+pub spec fn Motor.travel(self, samples: Int) -> Int {
+  if samples <= 0 { 0 } else { @travel(samples - 1) + @after(samples).speed }
+}
+
 pub proof fn arrives_and_stays(motor: Motor, samples: Int) {
   require samples >= motor.lag()
   claim motor.after(samples).speed == motor.target

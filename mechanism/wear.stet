@@ -31,11 +31,7 @@ pub fn Coating.hold(self, signal: Signal) -> i32 { scaled(signal, @level) + @thu
 pub fn coat_loop(length: Cells, splice: Splice?, worn: [WornPatch]) -> List<Coating> {
   proved require flaws_fit(length, splice, worn)
   claim never panics
-  claim result.size == length
-  claim every cell, coating in result {
-    coating.level == level_at(length, splice, worn, cell)
-      and coating.thump == thump_at(length, splice, cell)
-  }
+  claim result.size == length and is_coated(result, splice, worn)
 
   var coatings = List.filled(length, Coating {})
   for i, patch in worn {
@@ -95,6 +91,13 @@ fn add_flaw(edit coatings: [Coating], patch: WornPatch, thump: Sample) {
 fn eased(ramp: Level) -> Level { ramp * ramp * (3 * unity - 2 * ramp) / (unity * unity) }
 
 // The claims above are written in terms of these definitions.
+
+pub spec fn is_coated(coatings: [Coating], splice: Splice?, worn: [WornPatch]) -> Bool {
+  every cell, coating in coatings {
+    coating.level == level_at(coatings.size, splice, worn, cell)
+      and coating.thump == thump_at(coatings.size, splice, cell)
+  }
+}
 
 // How much of a recording this cell of the loop holds.
 pub spec fn level_at(length: Int, splice: Splice?, worn: [WornPatch], cell: Int) -> Int {
