@@ -1,6 +1,6 @@
 // The signal path. It takes a short batch of audio through one stage at a time, so that each loop
 // fits in registers, and the mixing is done on vectors.
-import ./circuit
+import ./circuit { Drive }
 import ./layout { Layout, heads_fit }
 import ./mixer { Fader, Mixer }
 import ./motor { Motor }
@@ -17,7 +17,7 @@ pub type Batch {
   echoes: [Signal; max_batch] = [0; max_batch],
   head_levels: [i32; max_batch] = [0; max_batch],
   loop_gains: [NarrowGain; max_batch] = [0; max_batch],
-  drives: [Sample; max_batch] = [0; max_batch],
+  drives: [Drive; max_batch] = [0; max_batch],
   picked: [HeadSignal; max_batch] = [0; max_batch],
 }
 

@@ -1,5 +1,5 @@
 // How the electronics around the heads respond.
-import ./units { NarrowGain, Sample, Speed, full_speed, unity }
+import ./units { NarrowGain, Speed, full_speed, unity }
 
 // The record amplifier is clean up to half of full scale. Its ceiling leaves the tape room for the
 // ripple that filtering adds to a flattened wave.
@@ -7,8 +7,11 @@ const knee = 16_384
 const ceiling = 24_576
 const bend_width = 2 * (ceiling - knee)
 
+// What the record amplifier puts out.
+pub type Drive = i16 where -ceiling <= it <= ceiling
+
 // Rounds off a loud signal along a parabola, which keeps runaway feedback in bounds.
-pub inline fn saturated(drive: i32) -> Sample {
+pub inline fn saturated(drive: i32) -> Drive {
   claim if -16_384 <= drive <= 16_384 { result == drive }
   claim if drive > 16_384 { 16_384 <= result <= min(drive, 24_576) }
   claim if drive < -16_384 { max(drive, -24_576) <= result <= -16_384 }

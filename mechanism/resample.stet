@@ -106,6 +106,11 @@ pub fn RecordHead.new() -> RecordHead { RecordHead { sums: [0; head_width], carr
 pub inline fn RecordHead.record(edit self, sample: Sample, speed: Speed, fraction: Fraction) {
   spec amount = sample * speed + old @carry
   spec whole = amount.floor_div(steps_per_cell)
+  proved require every k in 0..head_width {
+    (@sums[k] + whole * weight_at(fraction, k)).abs() < 1 << 31
+  }
+
+  claim never panics
   claim every k in 0..head_width { @sums[k] == (old @sums)[k] + whole * weight_at(fraction, k) }
   claim @carry == amount.floor_mod(steps_per_cell)
 
@@ -116,7 +121,12 @@ pub inline fn RecordHead.record(edit self, sample: Sample, speed: Speed, fractio
   prove dose == exact.floor_div(steps_per_cell)
 
   weights = weights_at(fraction)
-  for k in 0..head_width { @sums[k] += i32(dose) * i32(weights[k]) }
+  for k in 0..head_width {
+    invariant every j in 0..k { @sums[j] == (old @sums)[j] + dose * weights[j] }
+    invariant every j in k..head_width { @sums[j] == (old @sums)[j] }
+
+    @sums[k] += i32(dose) * i32(weights[k])
+  }
 }
 
 // Moves the tape on by a cell, and returns the signal in the one that leaves the head.

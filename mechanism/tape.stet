@@ -1,5 +1,7 @@
 // The loop of tape, as it moves past the heads.
-import /model/strip { Recording, Strip, blank_strip, cell_of, deposit, on_loop }
+import /model/headroom { has_headroom }
+import /model/strip { Strip, blank_strip, cell_of, deposit, on_loop }
+import ./circuit { Drive }
 import ./layout { Layout }
 import ./mixer { Fader }
 import ./motor { Motor }
@@ -32,6 +34,7 @@ pub type Tape {
 pub fn Tape.new(layout: Layout) -> Tape {
   claim identical(result.strip, blank_strip(layout)) and result.is_ready()
 
+  proof headroom.blank_has_headroom(blank_strip(layout))
   Tape {
     transport: Transport.new(layout.length),
     record_head: RecordHead.new(),
@@ -104,7 +107,7 @@ pub inline fn Tape.play(self, motion: Motion, distance: Cells) -> HeadSignal {
 }
 
 // Records a sample for each motion of the last `roll`.
-pub simd fn Tape.record(edit self, motions: [Motion], samples: [Sample], kept: Fader) {
+pub simd fn Tape.record(edit self, motions: [Motion], samples: [Drive], kept: Fader) {
   require motions.size == samples.size, samples.size <= max_batch
   proved require @is_rolled(motions)
   claim identical(@strip, recorded_batch(old @strip, motions, samples, kept, motions.size))
@@ -116,6 +119,7 @@ pub simd fn Tape.record(edit self, motions: [Motion], samples: [Sample], kept: F
     invariant identical(@strip, recorded_batch(old @strip, motions, samples, kept, i))
     invariant @strip.position == old @strip.position - motions[0].speed + travel(motions, max(i, 1))
     invariant @is_stored() and holds_deposits(head, @strip) and @transport == old @transport
+    invariant has_headroom(@strip, @strip.position - if i == 0 { motions[0].speed } else { 0 })
 
     if i > 0 { @pass(motion, edit head, kept.at(i)) }
     @write(motion, edit head, samples[i])
@@ -124,15 +128,19 @@ pub simd fn Tape.record(edit self, motions: [Motion], samples: [Sample], kept: F
   @record_head = head
 }
 
-inline fn Tape.write(edit self, motion: Motion, edit head: RecordHead, sample: Sample) {
+inline fn Tape.write(edit self, motion: Motion, edit head: RecordHead, sample: Drive) {
   proved require @is_stored() and holds_deposits(head, @strip)
   proved require motion.ends_at(@transport.length, @strip.position)
+  proved require has_headroom(@strip, @strip.position - motion.speed)
+  claim has_headroom(@strip, @strip.position)
   claim identical(@strip, (old @strip).recorded(sample, motion.speed))
   claim @is_stored() and holds_deposits(head, @strip)
 
   proof {
     unfold holds_deposits(head, @strip)
     unfold holds_last_lap(@cells, @strip)
+    headroom.recording_keeps_headroom(@strip, sample, motion.speed)
+    headroom.deposits_fit(@strip.recorded(sample, motion.speed))
   }
 
   head.record(sample, motion.speed, motion.transport.fraction)
@@ -147,6 +155,8 @@ inline fn Tape.write(edit self, motion: Motion, edit head: RecordHead, sample: S
 inline fn Tape.pass(edit self, motion: Motion, edit head: RecordHead, kept: NarrowGain) {
   proved require @is_stored() and holds_deposits(head, @strip)
   proved require motion.ends_at(@transport.length, @strip.position + motion.speed)
+  proved require has_headroom(@strip, @strip.position)
+  claim has_headroom(@strip, @strip.position - motion.speed)
   claim identical(@strip, (old @strip).moved(motion.speed, kept))
   claim @is_stored() and holds_deposits(head, @strip)
 
@@ -154,6 +164,7 @@ inline fn Tape.pass(edit self, motion: Motion, edit head: RecordHead, kept: Narr
   proof {
     unfold holds_deposits(head, @strip)
     unfold holds_last_lap(@cells, @strip)
+    headroom.moving_keeps_headroom(@strip, motion.speed, kept)
   }
 
   if motion.is_new_cell {
@@ -178,7 +189,11 @@ inline fn Tape.pass(edit self, motion: Motion, edit head: RecordHead, kept: Narr
       before.moved(motion.speed, kept),
       recorded,
     )
-    proof nothing_ahead(before.recordings, before.position, before.next_cell() + head_width)
+    proof headroom.nothing_ahead(
+      before.recordings,
+      before.position,
+      before.next_cell() + head_width,
+    )
   }
 
   @strip = proof_only(before.moved(motion.speed, kept))
@@ -192,6 +207,7 @@ inline fn Tape.pass(edit self, motion: Motion, edit head: RecordHead, kept: Narr
 pub spec fn Tape.is_ready(self) -> Bool {
   @is_stored()
     and holds_deposits(@record_head, @strip)
+    and has_headroom(@strip, @strip.position)
     and is_at(@transport, @transport.length, @strip.position)
 }
 
@@ -201,6 +217,7 @@ pub spec fn Tape.is_rolled(self, motions: [Motion]) -> Bool {
   start = @strip.position - first.speed
   @is_stored()
     and holds_deposits(@record_head, @strip)
+    and has_headroom(@strip, start)
     and is_at(@transport, @transport.length, start + travel(motions, motions.size))
     and every i, motion in motions {
       motion.ends_at(@transport.length, start + travel(motions, i + 1))
@@ -232,7 +249,7 @@ pub spec fn Tape.sound(self, motion: Motion, distance: Cells) -> Int {
 pub spec fn recorded_batch(
   start: Strip,
   motions: [Motion],
-  samples: [Sample],
+  samples: [Drive],
   kept: Fader,
   count: Int,
 ) -> Strip {

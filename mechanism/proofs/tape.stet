@@ -36,16 +36,6 @@ proof fn looks_back(cell: Int, distance: Int, length: Int) {
   unfold on_loop(cell - distance, length)
 }
 
-proof fn nothing_ahead(recordings: [Recording], position: Int, cell: Int) {
-  require every recording in recordings { recording.position <= position }
-  require cell > cell_of(position) + 16
-  claim deposit(recordings, cell) == 0
-
-  if recordings.size > 0 {
-    nothing_ahead(recordings[..recordings.size - 1], position, cell)
-  }
-}
-
 proof fn storing_keeps_last_lap(
   before: [Sample],
   after: [Sample],
