@@ -6,7 +6,7 @@
 pub module
 
 import ./mechanism/batch { Batch }
-import ./mechanism/layout { heads_fit }
+import ./mechanism/layout
 import ./mechanism/mixer { Mixer }
 import ./mechanism/motor { Motor }
 import ./mechanism/rhythm
@@ -76,7 +76,9 @@ pub type Machine {
   mixer: Mixer,
   batch: Batch,
 }
-  claim @tape.is_ready() and heads_fit(@tape.transport.length, @batch.distances)
+  claim @tape.is_ready() and @batch.suits(@tape.transport.length)
+  claim @batch.distances == @layout.heads and @mixer.heads.size == @layout.heads.size
+  claim @mixer.boosts_no_head()
 
 // Builds a machine with a blank tape. These knobs are already set, and the motor is up to speed.
 pub fn Machine.new(take layout: Layout, inertia: Inertia, knobs: [Knob] = []) -> Machine

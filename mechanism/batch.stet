@@ -1,13 +1,19 @@
 // The signal path. It takes a short batch of audio through one stage at a time, so that each loop
 // fits in registers, and the mixing is done on vectors.
+import /model/model { Model }
+import /model/strip { amplified, limited }
 import ./circuit { Drive }
-import ./layout { Layout, heads_fit }
-import ./mixer { Fader, Mixer }
+import ./layout { Layout, max_heads }
+import ./mixer { Fader, Mixer, glides_add_up }
 import ./motor { Motor }
 import ./resample { HeadSignal, head_width }
-import ./tape { Motion, Tape }
+import ./tape { Motion, Tape, plays_the_strip, recorded_batch }
 import ./transport { Transport }
-import ./units { BatchSize, Cells, NarrowGain, Sample, Signal, clipped, max_batch, scaled, unity }
+import ./units {
+  BatchSize, Cells, InBatch, NarrowGain, Sample, Signal, clipped, max_batch, scaled, unity,
+}
+
+part proofs/batch
 
 // The arrays are scratch space. Nothing in them lasts from one batch to the next.
 pub type Batch {
@@ -22,12 +28,19 @@ pub type Batch {
 }
 
 pub fn Batch.new(layout: Layout) -> Batch {
+  claim result.distances == layout.heads and result.suits(layout.length)
+
   Batch {
     // A batch is played before it's recorded, so it has to end before any of it can reach a head.
     limit: min(layout.heads[0] - head_width + 1, max_batch),
     distances: layout.heads,
     motions: [Motion { speed: 0, transport: Transport.new(1), is_new_cell: false }; max_batch],
   }
+}
+
+pub spec fn Batch.suits(self, length: Cells) -> Bool {
+  @distances.size <= max_heads
+    and every distance in @distances { @limit - 1 + head_width <= distance <= length - head_width }
 }
 
 pub fn Batch.run(
@@ -38,29 +51,86 @@ pub fn Batch.run(
   edit audio: [Sample],
 ) {
   require 1 <= audio.size <= @limit
-  proved require tape.is_ready() and heads_fit(tape.transport.length, @distances)
+  proved require tape.is_ready() and @suits(tape.transport.length)
+  proved require mixer.heads.size == @distances.size and mixer.boosts_no_head()
+
+  // It does just what the model does, a sample at a time.
+  spec start = Model {
+    heads: old @distances,
+    motor: old motor,
+    mixer: old mixer,
+    strip: old tape.strip,
+  }
+
+  claim every i, input in old audio { audio[i] == start.after(old audio, i).output(input) }
+  claim identical(
+    Model { heads: @distances, motor, mixer, strip: tape.strip },
+    start.after(old audio, audio.size),
+  )
   claim tape.is_ready() and tape.transport.length == old tape.transport.length
 
+  spec model = Model { heads: @distances, motor, mixer, strip: tape.strip }
   size = audio.size
   tape.roll(edit motor, edit @motions[..size], mixer.sound_on_sound)
+  prove identical(tape.strip, model.advanced().strip) by { unfold model.advanced() }
+  proof unfold is_rolled_from(model, tape, @motions[..size])
 
   @echoes[..size].fill(0)
   @head_levels[..size].fill(0)
   for head, level in mixer.heads {
+    invariant @has_played(model, audio, head)
+    invariant every i in 0..size {
+      Int(@echoes[i]).abs() <= head << 17 and 0 <= @head_levels[i] <= head * unity
+    }
+
+    prove every i in 0..size {
+      during(model, audio, i).total_sound(head + 1)
+          == @echoes[i] + amplified(tape.sound(@motions[i], @distances[head]), level.at(i))
+        and during(model, audio, i).total_level(head + 1) == @head_levels[i] + level.at(i)
+    } by {
+      head_plays_as_model(model, audio, tape, @motions[..size], head, i)
+    }
+
     if not level.is_off() { @play(tape, @distances[head], level, size) }
   }
 
   @mix(mixer, edit audio)
+  prove every i in 0..size {
+    audio[i] == model.after(old audio, i).output((old audio)[i])
+      and @drives[i] == during(model, old audio, i).drive((old audio)[i])
+  } by {
+    mixes_as_model(model, old audio, i)
+  }
+
   tape.record(@motions[..size], @drives[..size], mixer.sound_on_sound)
   mixer.glide(u16(size))
+  proof {
+    records_as_model(model, old audio, @motions[..size], @drives[..size], size)
+    moves_without_audio(model, old audio, size - 1)
+  }
 }
 
 simd fn Batch.play(edit self, tape: Tape, distance: Cells, level: Fader, size: BatchSize) {
-  proved require distance + head_width <= tape.transport.length
+  proved require distance + head_width <= tape.transport.length and level.never_boosts()
   proved require every i in 0..size { @motions[i].transport.length == tape.transport.length }
+  proved require every i in 0..size {
+    Int(@echoes[i]).abs() <= (max_heads - 1) << 17 and @head_levels[i] < max_heads * unity
+  }
+
+  claim never panics
+  claim every i in 0..size {
+    @echoes[i] == (old @echoes)[i] + amplified(tape.sound(@motions[i], distance), level.at(i))
+      and (Int(@echoes[i]) - (old @echoes)[i]).abs() <= 1 << 17
+      and @head_levels[i] == (old @head_levels)[i] + level.at(i)
+  }
 
   for i in 0..size { @picked[i] = tape.play(@motions[i], distance) }
   for i in 0..size {
+    invariant every j in i..size {
+      @echoes[j] == (old @echoes)[j] and @head_levels[j] == (old @head_levels)[j]
+    }
+
+    prove scaled(@picked[i], level.at(i)) == amplified(@picked[i], level.at(i))
     @echoes[i] += scaled(@picked[i], level.at(i))
     @head_levels[i] += level.at(i)
   }
@@ -68,6 +138,12 @@ simd fn Batch.play(edit self, tape: Tape, distance: Cells, level: Fader, size: B
 
 simd fn Batch.mix(edit self, mixer: Mixer, edit audio: [Sample]) {
   require audio.size <= max_batch
+  claim never panics
+  claim every i, input in old audio {
+    echo = amplified((old @echoes)[i], circuit.pickup_level(@motions[i].speed))
+    audio[i] == output_of(mixer, i, input, echo)
+      and @drives[i] == drive_of(mixer, i, input, echo, @head_levels[i])
+  }
 
   for i in 0..audio.size {
     @echoes[i] = scaled(@echoes[i], circuit.pickup_level(@motions[i].speed))

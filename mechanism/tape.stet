@@ -56,6 +56,9 @@ pub fn Tape.roll(edit self, edit motor: Motor, edit motions: [Motion], kept: Fad
   // The motor is what drives the tape.
   claim motor == (old motor).after(motions.size)
   claim every i, motion in motions { motion.speed == (old motor).after(i + 1).speed }
+  claim every i, motion in motions {
+    motion.ends_at(@transport.length, old @strip.position + (old motor).travel(i + 1))
+  }
 
   // Each sample moves the tape on from the last by exactly its speed.
   spec start = old @transport

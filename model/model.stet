@@ -1,0 +1,72 @@
+// An ideal machine, which the real one is proved to match. It's never compiled.
+//
+// It takes one sample at a time, and so knows nothing of blocks or batches.
+import /mechanism/circuit { Drive, pickup_level, saturated }
+import /mechanism/mixer { Mixer }
+import /mechanism/motor { Motor }
+import /mechanism/units { Cells, Sample, steps_per_cell, unity }
+import ./strip { Strip, amplified, limited }
+
+pub spec data Model { heads: List<Cells>, motor: Motor, mixer: Mixer, strip: Strip }
+  where heads.size == mixer.heads.size
+
+// The machine one sample later.
+pub spec fn Model.next(self, input: Sample) -> Model { @advanced().recorded(input) }
+
+// What it puts out for that sample.
+pub spec fn Model.output(self, input: Sample) -> Sample {
+  opaque
+
+  now = @advanced()
+  limited(amplified(input, now.mixer.dry.gain) + amplified(now.echo(), now.mixer.echo.gain))
+}
+
+// In each sample, the motor and the faders move first, and the motor pulls the tape.
+pub spec fn Model.advanced(self) -> Model {
+  opaque
+
+  (motor, mixer) = (@motor.next(), @mixer.later(1))
+  Model { ..self, motor, mixer, strip: @strip.moved(motor.speed, mixer.sound_on_sound.gain) }
+}
+
+// Then the input and the feedback are recorded.
+pub spec fn Model.recorded(self, input: Sample) -> Model {
+  opaque
+
+  Model { ..self, strip: @strip.recorded(@drive(input), @motor.speed) }
+}
+
+pub spec fn Model.drive(self, input: Sample) -> Drive {
+  opaque
+
+  loop_gain = @mixer.feedback.gain * unity / max(@total_level(@heads.size), unity)
+  signal = amplified(input, @mixer.send.gain) + amplified(@echo(), loop_gain)
+
+  // The amplifier is flat beyond this.
+  saturated(i32(signal.clamp(-32_768, 32_768)))
+}
+
+pub spec fn Model.echo(self) -> Int {
+  amplified(@total_sound(@heads.size), pickup_level(@motor.speed))
+}
+
+// A head plays the point that has traveled exactly its distance from the record head.
+pub spec fn Model.sound(self, distance: Int) -> Int {
+  @strip.sound_at(@strip.position - distance * steps_per_cell)
+}
+
+// What the first few heads play together, each at its own level.
+pub spec fn Model.total_sound(self, count: Int) -> Int {
+  if not 0 < count <= @heads.size { return 0 }
+  @total_sound(count - 1) + amplified(@sound(@heads[count - 1]), @mixer.heads[count - 1].gain)
+}
+
+pub spec fn Model.total_level(self, count: Int) -> Int {
+  if not 0 < count <= @heads.size { return 0 }
+  @total_level(count - 1) + @mixer.heads[count - 1].gain
+}
+
+// The machine after the first few samples of this audio, if no knob is turned.
+pub spec fn Model.after(self, audio: [Sample], count: Int) -> Model {
+  if 0 < count <= audio.size { @after(audio, count - 1).next(audio[count - 1]) } else { self }
+}
