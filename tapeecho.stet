@@ -13,6 +13,10 @@ import ./mechanism/rhythm
 import ./mechanism/tape { Tape }
 import ./mechanism/units
 import ./mechanism/wear
+import ./model/model { Model }
+import ./model/performance { Performance, all_turned, knobs_at, settled, turned, untouched }
+
+part proofs/tapeecho
 
 // One sample of 16-bit mono audio, at whatever rate you use.
 pub type Sample = units.Sample
@@ -80,9 +84,22 @@ pub type Machine {
   claim @batch.distances == @layout.heads and @mixer.heads.size == @layout.heads.size
   claim @mixer.boosts_no_head()
 
+// The ideal machine that this one matches. model/ says what that does, and proved.stet what
+// follows.
+internal spec fn Machine.model(self) -> Model {
+  Model { heads: @layout.heads, motor: @motor, mixer: @mixer, strip: @tape.strip }
+}
+
 // Builds a machine with a blank tape. These knobs are already set, and the motor is up to speed.
 pub fn Machine.new(take layout: Layout, inertia: Inertia, knobs: [Knob] = []) -> Machine
     fails KnobError {
+  claim never panics
+  claim succeeds == every knob in knobs { has_knob(layout, knob) }
+  claim if succeeds {
+    identical(result.layout, layout)
+      and identical(result.model(), settled(all_turned(untouched(layout, inertia), knobs)))
+  }
+
   var machine = Machine {
     motor: Motor(full_speed, inertia),
     tape: Tape.new(layout),
@@ -91,20 +108,32 @@ pub fn Machine.new(take layout: Layout, inertia: Inertia, knobs: [Knob] = []) ->
     layout,
   }
 
-  for knob in knobs { machine.turn(knob) }
+  for i, knob in knobs {
+    invariant identical(machine.model(), all_turned(untouched(old layout, inertia), knobs[..i]))
+
+    machine.turn(knob)
+  }
+
   machine.motor = Motor(machine.motor.target, inertia)
   machine.mixer.settle()
   machine
 }
 
 // The speed of the tape, which lags behind the knob.
-pub fn Machine.speed(self) -> Speed { @motor.speed }
+pub fn Machine.speed(self) -> Speed {
+  claim result == @model().motor.speed
+
+  @motor.speed
+}
 
 // Turns a knob just before the next sample. The motor follows as its inertia allows, and a level
 // glides at the rate of `unity` in 512 samples, so that it doesn't click.
 pub fn Machine.turn(edit self, knob: Knob) fails KnobError {
   claim never allocates
   claim never frees
+  claim never panics
+  claim succeeds == has_knob(@layout, knob)
+  claim identical(@model(), turned((old self).model(), knob))
 
   @check(knob)
   @set(knob)
@@ -115,6 +144,10 @@ fn Machine.check(self, knob: Knob) fails KnobError {
 }
 
 fn Machine.set(edit self, knob: Knob) {
+  proved require has_knob(@layout, knob)
+  claim identical(@model(), turned((old self).model(), knob))
+
+  proof unfold turned(@model(), knob)
   match knob {
     :speed(speed) => @motor.target = speed
     :head(head, level) => @mixer.heads[head].target = i32(level)
@@ -132,10 +165,19 @@ pub fn Machine.process(edit self, edit block: [Sample], movements: [Movement] = 
     fails KnobError {
   claim never allocates
   claim never frees
+  claim never panics
   claim terminates
   claim if fails { identical(self, old self) and block == old block }
   claim succeeds
     == every i in 0..movements.size { is_acceptable(@layout, block.size, movements, i) }
+
+  // It does exactly what the model does.
+  spec performance = Performance { start: (old self).model(), audio: old block, movements }
+  claim if succeeds {
+    every time, sample in block { sample == performance.output(time) }
+  }
+
+  claim if succeeds { identical(@model(), performance.after(block.size)) }
 
   for i, movement in movements {
     invariant every j in 0..i { is_acceptable(@layout, block.size, movements, j) }
@@ -145,11 +187,36 @@ pub fn Machine.process(edit self, edit block: [Sample], movements: [Movement] = 
     if i > 0 and movement.at < movements[i - 1].at { fail :out_of_order(i) }
   }
 
+  spec ideal = Performance { start: @model(), audio: block, movements }
+  prove every j in 0..movements.size {
+    every i in 0..j { movements[i].at <= movements[j].at }
+  }
+
+  proof unfold partway(ideal, 0, 0)
+
   var done: Size = 0
-  for movement in movements {
+  for made, movement in movements {
+    invariant done == if made == 0 { 0 } else { movements[made - 1].at }
+    invariant identical(@model(), partway(ideal, made, done))
+    invariant every time in 0..done { block[time] == ideal.output(time) }
+    invariant every time in done..block.size { block[time] == ideal.audio[time] }
+
+    proof {
+      runs_between_movements(ideal, made, done, movement.at)
+      makes_movement(ideal, made)
+      prove block[done..movement.at] == ideal.audio[done..movement.at]
+    }
+
     @run(edit block[done..movement.at])
     @set(movement.knob)
     done = movement.at
+  }
+
+  proof {
+    runs_between_movements(ideal, movements.size, done, block.size)
+    other_times_are_ignored(movements, 0, block.size)
+    unfold partway(ideal, movements.size, block.size)
+    prove block[done..] == ideal.audio[done..block.size]
   }
 
   @run(edit block[done..])
@@ -159,13 +226,38 @@ spec fn is_acceptable(layout: Layout, block_size: Int, movements: [Movement], i:
   movement = movements.get(i) else return false
   movement.at < block_size
     and (i == 0 or movements[i - 1].at <= movement.at)
-    and not (movement.knob is :head(head, _) and head >= layout.heads.size)
+    and has_knob(layout, movement.knob)
+}
+
+internal spec fn has_knob(layout: Layout, knob: Knob) -> Bool {
+  not (knob is :head(head, _) and head >= layout.heads.size)
 }
 
 fn Machine.run(edit self, edit audio: [Sample]) {
+  spec model = (old self).model()
+  claim never panics
+  claim every i, input in old audio { audio[i] == model.after(old audio, i).output(input) }
+  claim identical(@model(), model.after(old audio, audio.size))
+
   var start: Size = 0
   while start < audio.size {
+    invariant identical(@model(), (old self).model().after(old audio, start))
+    invariant every i in 0..start {
+      audio[i] == (old self).model().after(old audio, i).output((old audio)[i])
+    }
+
+    invariant every i in start..audio.size { audio[i] == (old audio)[i] }
+
     end = min(start + @batch.limit, audio.size)
+    prove every i in start..=end {
+      identical(
+        @model().after(audio[start..end], i - start),
+        (old self).model().after(old audio, i),
+      )
+    } by {
+      carries_on((old self).model(), old audio, audio[start..end], start, i - start)
+    }
+
     @batch.run(edit @motor, edit @tape, edit @mixer, edit audio[start..end])
     start = end
   }

@@ -53,6 +53,7 @@ pub fn Batch.run(
   require 1 <= audio.size <= @limit
   proved require tape.is_ready() and @suits(tape.transport.length)
   proved require mixer.heads.size == @distances.size and mixer.boosts_no_head()
+  claim never panics
 
   // It does just what the model does, a sample at a time.
   spec start = Model {

@@ -52,6 +52,7 @@ pub data Motion { speed: Speed, transport: Transport, is_new_cell: Bool }
 pub fn Tape.roll(edit self, edit motor: Motor, edit motions: [Motion], kept: Fader) {
   require motions.size > 0
   proved require @is_ready()
+  claim never panics
 
   // The motor is what drives the tape.
   claim motor == (old motor).after(motions.size)
@@ -113,6 +114,7 @@ pub inline fn Tape.play(self, motion: Motion, distance: Cells) -> HeadSignal {
 pub simd fn Tape.record(edit self, motions: [Motion], samples: [Drive], kept: Fader) {
   require motions.size == samples.size, samples.size <= max_batch
   proved require @is_rolled(motions)
+  claim never panics
   claim identical(@strip, recorded_batch(old @strip, motions, samples, kept, motions.size))
   claim @is_ready() and @transport == old @transport
 

@@ -1,0 +1,80 @@
+// What the ideal machine does with knobs, and with audio that has knob movements in it.
+import /mechanism/layout { Layout }
+import /mechanism/mixer { Mixer }
+import /mechanism/motor { Inertia, Motor }
+import /mechanism/units { Sample, full_speed }
+import /tapeecho { Knob, Movement }
+import ./model { Model }
+import ./strip { blank_strip }
+
+// A machine, and what's played into it from then on.
+pub spec data Performance { start: Model, audio: List<Sample>, movements: List<Movement> }
+
+// What the machine puts out for one sample.
+pub spec fn Performance.output(self, time: Int) -> Sample {
+  require 0 <= time < @audio.size
+
+  @before(time).output(@audio[time])
+}
+
+// The machine just before a sample, once that sample's knobs have been turned.
+pub spec fn Performance.before(self, time: Int) -> Model {
+  all_turned(@after(time), knobs_at(@movements, time))
+}
+
+// The machine after this many samples.
+pub spec fn Performance.after(self, count: Int) -> Model {
+  if not 0 < count <= @audio.size { return @start }
+  all_turned(@after(count - 1), knobs_at(@movements, count - 1)).next(@audio[count - 1])
+}
+
+pub spec fn knobs_at(movements: [Movement], time: Int) -> [Knob] {
+  last = movements.last() else return []
+  earlier = knobs_at(movements[..movements.size - 1], time)
+  if last.at == time { earlier + [last.knob] } else { earlier }
+}
+
+pub spec fn all_turned(model: Model, knobs: [Knob]) -> Model {
+  // A knob doesn't move the tape, or change what's on it.
+  claim result.heads == model.heads and identical(result.strip, model.strip)
+  claim result.motor.speed == model.motor.speed and result.motor.inertia == model.motor.inertia
+
+  last = knobs.last() else return model
+  turned(all_turned(model, knobs[..knobs.size - 1]), last)
+}
+
+pub spec fn turned(model: Model, knob: Knob) -> Model {
+  opaque
+
+  var motor = model.motor, mixer = model.mixer
+  match knob {
+    :speed(speed) => motor.target = speed
+    :head(head, level) => if head < mixer.heads.size { mixer.heads[head].target = i32(level) }
+    :feedback(gain) => mixer.feedback.target = i32(gain)
+    :sound_on_sound(level) => mixer.sound_on_sound.target = i32(level)
+    :send(gain) => mixer.send.target = i32(gain)
+    :dry(gain) => mixer.dry.target = i32(gain)
+    :echo(gain) => mixer.echo.target = i32(gain)
+  }
+
+  Model { ..model, motor, mixer }
+}
+
+// A machine with a blank tape, whose knobs haven't been touched.
+pub spec fn untouched(layout: Layout, inertia: Inertia) -> Model {
+  Model {
+    heads: layout.heads,
+    motor: Motor(full_speed, inertia),
+    mixer: Mixer(layout.heads.size),
+    strip: blank_strip(layout),
+  }
+}
+
+// The machine with its motor and its faders where their knobs are.
+pub spec fn settled(model: Model) -> Model {
+  Model {
+    ..model,
+    motor: Motor(model.motor.target, model.motor.inertia),
+    mixer: model.mixer.later(1024),
+  }
+}
