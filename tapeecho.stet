@@ -84,8 +84,7 @@ pub type Machine {
   claim @batch.distances == @layout.heads and @mixer.heads.size == @layout.heads.size
   claim @mixer.boosts_no_head()
 
-// The ideal machine that this one matches. model/ says what that does, and proved.stet what
-// follows.
+// The ideal machine that this one matches. The files in model/ say what that does.
 internal spec fn Machine.model(self) -> Model {
   Model { heads: @layout.heads, motor: @motor, mixer: @mixer, strip: @tape.strip }
 }
@@ -168,8 +167,7 @@ pub fn Machine.process(edit self, edit block: [Sample], movements: [Movement] = 
   claim never panics
   claim terminates
   claim if fails { identical(self, old self) and block == old block }
-  claim succeeds
-    == every i in 0..movements.size { is_acceptable(@layout, block.size, movements, i) }
+  claim succeeds == are_acceptable(@layout, block.size, movements)
 
   // It does exactly what the model does.
   spec performance = Performance { start: (old self).model(), audio: old block, movements }
@@ -180,7 +178,7 @@ pub fn Machine.process(edit self, edit block: [Sample], movements: [Movement] = 
   claim if succeeds { identical(@model(), performance.after(block.size)) }
 
   for i, movement in movements {
-    invariant every j in 0..i { is_acceptable(@layout, block.size, movements, j) }
+    invariant are_acceptable(@layout, block.size, movements[..i])
 
     @check(movement.knob)
     if movement.at >= block.size { fail :outside_block(i) }
@@ -188,10 +186,6 @@ pub fn Machine.process(edit self, edit block: [Sample], movements: [Movement] = 
   }
 
   spec ideal = Performance { start: @model(), audio: block, movements }
-  prove every j in 0..movements.size {
-    every i in 0..j { movements[i].at <= movements[j].at }
-  }
-
   proof unfold partway(ideal, 0, 0)
 
   var done: Size = 0
@@ -222,14 +216,15 @@ pub fn Machine.process(edit self, edit block: [Sample], movements: [Movement] = 
   @run(edit block[done..])
 }
 
-spec fn is_acceptable(layout: Layout, block_size: Int, movements: [Movement], i: Int) -> Bool {
-  movement = movements.get(i) else return false
-  movement.at < block_size
-    and (i == 0 or movements[i - 1].at <= movement.at)
-    and has_knob(layout, movement.knob)
+internal spec fn are_acceptable(layout: Layout, block_size: Int, movements: [Movement]) -> Bool {
+  every j, movement in movements {
+    movement.at < block_size
+      and has_knob(layout, movement.knob)
+      and every i in 0..j { movements[i].at <= movement.at }
+  }
 }
 
-internal spec fn has_knob(layout: Layout, knob: Knob) -> Bool {
+spec fn has_knob(layout: Layout, knob: Knob) -> Bool {
   not (knob is :head(head, _) and head >= layout.heads.size)
 }
 
