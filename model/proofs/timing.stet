@@ -1,0 +1,134 @@
+part of timing
+
+proof fn takes_a_step(run: Performance, time: Int) {
+  require 0 <= time < run.audio.size
+
+  spec now = during(run, time)
+  spec next = run.after(time + 1)
+  claim now.motor == run.before(time).motor.next() and next.motor == now.motor
+  claim identical(
+    now.strip,
+    run.after(time).strip.moved(now.motor.speed, now.mixer.sound_on_sound.gain),
+  )
+  claim identical(next.strip, now.strip.recorded(now.drive(run.audio[time]), now.motor.speed))
+
+  unfold run.before(time).advanced()
+  unfold during(run, time).recorded(run.audio[time])
+}
+
+proof fn travel_adds_up(run: Performance, from: Int, to: Int) {
+  require 0 <= from <= to < run.audio.size
+  claim travel(run, from, to) == during(run, to).strip.position - during(run, from).strip.position
+
+  if to > from {
+    travel_adds_up(run, from, to - 1)
+    takes_a_step(run, to - 1)
+    takes_a_step(run, to)
+  }
+}
+
+proof fn keeps_its_loop(run: Performance, count: Int) {
+  require 0 <= count <= run.audio.size
+  claim run.after(count).strip.splice == run.start.strip.splice
+  claim run.after(count).strip.recordings.size == run.start.strip.recordings.size + count
+
+  if count > 0 {
+    keeps_its_loop(run, count - 1)
+    takes_a_step(run, count - 1)
+  }
+}
+
+proof fn recording_stays(run: Performance, time: Int, count: Int) {
+  require 0 <= time < count <= run.audio.size
+  claim run.after(count).strip.recordings.get(run.start.strip.recordings.size + time) is some(made)
+    and made.position == during(run, time).strip.position
+    and (made.dose == 0 or during(run, time).drive(run.audio[time]) != 0)
+
+  keeps_its_loop(run, count - 1)
+  takes_a_step(run, count - 1)
+  if count > time + 1 { recording_stays(run, time, count - 1) }
+}
+
+proof fn moving_keeps_cells(strip: Strip, speed: Speed) {
+  require holds_its_recordings(strip)
+  claim holds_its_recordings(strip.moved(speed, 0))
+
+  next = strip.moved(speed, 0)
+  prove every cell in -15..next.next_cell() { next.cell(cell) == next.finished(cell, 0) } by {
+    prove next.cell(cell) == strip.finished(cell, 0)
+    unfold strip.finished(cell, 0)
+    unfold next.finished(cell, 0)
+  }
+}
+
+proof fn recording_keeps_cells(strip: Strip, sample: Int, speed: Speed) {
+  require holds_its_recordings(strip)
+  claim holds_its_recordings(strip.recorded(sample, speed))
+
+  next = strip.recorded(sample, speed)
+  prove every cell in -15..next.next_cell() { next.cell(cell) == next.finished(cell, 0) } by {
+    prove next.cell(cell) == strip.finished(cell, 0)
+    prove weight(strip.position, cell) == 0
+    prove deposit(next.recordings, cell) == deposit(strip.recordings, cell)
+    unfold strip.finished(cell, 0)
+    unfold next.finished(cell, 0)
+  }
+}
+
+spec fn is_inaudible(recording: Recording, point: Int) -> Bool {
+  recording.dose == 0 or (recording.position - point).abs() >= 32 * steps_per_cell
+}
+
+proof fn deposits_nothing(recordings: [Recording], point: Int, cell: Int) {
+  require every recording in recordings { is_inaudible(recording, point) }
+  require -15 <= cell - cell_of(point) <= 16
+  claim deposit(recordings, cell) == 0
+
+  if recordings.last() is some(last) {
+    deposits_nothing(recordings[..recordings.size - 1], point, cell)
+    prove last.dose == 0 or weight(last.position, cell) == 0
+  }
+}
+
+proof fn is_silent_between_recordings(strip: Strip, point: Int) {
+  require holds_its_recordings(strip), not (strip.splice is some(joint) and joint.thump != 0)
+  require every recording in strip.recordings { is_inaudible(recording, point) }
+  claim strip.sound_at(point) == 0
+
+  first = cell_of(point) - 15
+  prove every k in 0..32 { strip.cell(first + k) == 0 } by {
+    deposits_nothing(strip.recordings, point, first + k)
+    prove strip.finished(first + k, 0) == 0 by { unfold strip.finished(first + k, 0) }
+  }
+
+  unfold strip.sound_at(point)
+}
+
+proof fn same_cells_sound_the_same(a: Strip, b: Strip, point: Int) {
+  require a.cells == b.cells
+  claim a.sound_at(point) == b.sound_at(point)
+
+  unfold a.sound_at(point)
+  unfold b.sound_at(point)
+}
+
+proof fn stays_steady(run: Performance, count: Int) {
+  require 0 <= count <= run.audio.size, run.movements.size == 0, run.start.motor.gap() == 0
+  claim run.after(count).motor.gap() == 0 and run.after(count).motor.speed == run.start.motor.speed
+
+  if count > 0 {
+    stays_steady(run, count - 1)
+    takes_a_step(run, count - 1)
+  }
+}
+
+proof fn travels_steadily(run: Performance, from: Int, to: Int) {
+  require 0 <= from <= to < run.audio.size, run.movements.size == 0, run.start.motor.gap() == 0
+  claim travel(run, from, to) == (to - from) * run.start.motor.speed
+
+  if to > from {
+    travels_steadily(run, from, to - 1)
+    stays_steady(run, to + 1)
+    takes_a_step(run, to)
+  }
+}

@@ -1,0 +1,119 @@
+// When sound is heard. These are laws of the ideal machine, and so of the real one, for any audio
+// and any knob movements.
+import /mechanism/rhythm { RunningSpeed, delay }
+import /mechanism/units { Cells, Speed, steps_per_cell }
+import ./model { Model }
+import ./performance { Performance }
+import ./strip { Recording, Strip, cell_of, deposit, weight }
+
+part proofs/timing
+
+// The machine during a sample, as its heads play.
+pub spec fn during(run: Performance, time: Int) -> Model { run.before(time).advanced() }
+
+// How many steps of tape the motor pulls after one sample, up to and including another.
+pub spec fn travel(run: Performance, from: Int, to: Int) -> Int {
+  decreases to - from
+
+  if to <= from { 0 } else { travel(run, from, to - 1) + during(run, to).motor.speed }
+}
+
+pub proof fn the_motor_drives_the_tape(run: Performance, time: Int) {
+  require 0 <= time < run.audio.size
+
+  spec next = run.after(time + 1)
+  claim next.motor == run.before(time).motor.next() and next.motor == during(run, time).motor
+  claim next.strip.position == run.after(time).strip.position + next.motor.speed
+
+  takes_a_step(run, time)
+}
+
+// A head is centered on the point where a sample was recorded just when the tape has traveled the
+// head's distance since. At any other time, it's off by exactly the difference.
+pub proof fn an_echo_arrives_with_its_tape(
+  run: Performance,
+  recorded: Int,
+  heard: Int,
+  distance: Cells,
+) {
+  require 0 <= recorded <= heard < run.audio.size
+
+  spec recording =
+    run.after(heard + 1).strip.recordings.get(run.start.strip.recordings.size + recorded)
+  spec overshoot = travel(run, recorded, heard) - distance * steps_per_cell
+  claim recording is some(made)
+    and during(run, heard).sound(distance)
+      == during(run, heard).strip.sound_at(made.position + overshoot)
+
+  travel_adds_up(run, recorded, heard)
+  recording_stays(run, recorded, heard + 1)
+}
+
+// Nothing is heard early or late. A head is exactly silent, unless a sound or a repeat was recorded
+// on tape that's now within 32 cells of it. Sound on sound and a thump would be heard on each lap.
+pub proof fn no_echo_comes_at_another_time(run: Performance, heard: Int, distance: Cells) {
+  require 0 <= heard < run.audio.size, starts_blank(run), erases_fully(run)
+  require not (run.start.strip.splice is some(joint) and joint.thump != 0)
+  require every time in 0..=heard {
+    during(run, time).drive(run.audio[time]) == 0
+      or (travel(run, time, heard) - distance * steps_per_cell).abs() >= 32 * steps_per_cell
+  }
+
+  claim during(run, heard).sound(distance) == 0
+
+  cells_hold_their_recordings(run, heard + 1)
+  takes_a_step(run, heard)
+  keeps_its_loop(run, heard + 1)
+  strip = run.after(heard + 1).strip
+  point = strip.position - distance * steps_per_cell
+  prove every time in 0..strip.recordings.size { is_inaudible(strip.recordings[time], point) } by {
+    travel_adds_up(run, time, heard)
+    recording_stays(run, time, heard + 1)
+  }
+
+  is_silent_between_recordings(strip, point)
+  same_cells_sound_the_same(strip, during(run, heard).strip, point)
+}
+
+// Nothing is lost on the way. Each cell that has left the record head holds all that was ever
+// recorded on it, as far as its own flaws let it.
+pub proof fn cells_hold_their_recordings(run: Performance, count: Int) {
+  require 0 <= count <= run.audio.size, starts_blank(run), erases_fully(run)
+  claim holds_its_recordings(run.after(count).strip)
+
+  if count > 0 {
+    (strip, now) = (run.after(count - 1).strip, during(run, count - 1))
+    cells_hold_their_recordings(run, count - 1)
+    takes_a_step(run, count - 1)
+    moving_keeps_cells(strip, now.motor.speed)
+    recording_keeps_cells(now.strip, now.drive(run.audio[count - 1]), now.motor.speed)
+  }
+}
+
+// Once the motor is up to speed, the tape first reaches a head at the delay that a plan states.
+pub proof fn a_steady_tape_keeps_to_its_plan(
+  run: Performance,
+  speed: RunningSpeed,
+  recorded: Int,
+  heard: Int,
+  distance: Cells,
+) {
+  require 0 <= recorded <= heard < run.audio.size, run.movements.size == 0
+  require run.start.motor.speed == speed, run.start.motor.target == speed
+  claim (travel(run, recorded, heard) >= distance * steps_per_cell)
+    == (heard - recorded >= delay(distance, speed))
+
+  travels_steadily(run, recorded, heard)
+}
+
+pub spec fn starts_blank(run: Performance) -> Bool {
+  run.start.strip.position == 0 and run.start.strip.recordings.size == 0
+}
+
+pub spec fn erases_fully(run: Performance) -> Bool {
+  every time in 0..run.audio.size { during(run, time).mixer.sound_on_sound.gain == 0 }
+}
+
+pub spec fn holds_its_recordings(strip: Strip) -> Bool {
+  every cell in -15..strip.next_cell() { strip.cell(cell) == strip.finished(cell, kept: 0) }
+}
