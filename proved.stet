@@ -1,6 +1,12 @@
-// The rule about blocks, which takes several calls to state. This file is only here for its proofs.
-import ./model/performance { Performance, knobs_at }
-import ./tapeecho { Layout, Machine, Movement, Sample, are_acceptable }
+// The rules that take several calls to state. This file is only here for its proofs.
+import ./mechanism/motor { Motor }
+import ./model/model { Model }
+import ./model/performance { Performance, all_turned, knobs_at, untouched }
+import ./tapeecho {
+  Inertia, Knob, Layout, Machine, Movement, Plan, Sample, are_acceptable, knobs_for, unity,
+}
+
+part proofs/proved
 
 // However a performance is cut into blocks, each is accepted, every sample comes out the same, and
 // the machine is left the same for whatever comes next.
@@ -69,29 +75,17 @@ fn movements_between(
   inside
 }
 
-spec fn is_block_of(whole: Performance, block: Performance, start: Int) -> Bool {
-  0 <= start <= whole.audio.size - block.audio.size
-    and identical(block.start, whole.after(start))
-    and every time, sample in block.audio {
-      sample == whole.audio[start + time]
-        and knobs_at(block.movements, time) == knobs_at(whole.movements, start + time)
-    }
-}
-
-proof fn block_plays_its_part(whole: Performance, block: Performance, start: Int) {
-  require is_block_of(whole, block, start)
-  claim identical(block.after(block.audio.size), whole.after(start + block.audio.size)) by {
-    block_keeps_step(whole, block, start, block.audio.size)
+// A machine that's built with a plan's knobs is at the plan's speed, with just the plan's heads on.
+pub fn machine_for(layout: Layout, inertia: Inertia, plan: Plan) -> Machine {
+  require plan.taps.all(tap => tap.head < layout.heads.size)
+  claim succeeds and result.model().heads == layout.heads and result.model().strip.is_blank()
+  claim succeeds and result.model().motor == Motor(plan.speed, inertia)
+  claim succeeds and every head, fader in result.model().mixer.heads {
+    fader.gain == fader.target
+      and fader.gain == if plan.taps.any(tap => tap.head == head) { unity } else { 0 }
   }
 
-  claim every time in 0..block.audio.size { block.output(time) == whole.output(start + time) } by {
-    block_keeps_step(whole, block, start, time)
-  }
-}
-
-proof fn block_keeps_step(whole: Performance, block: Performance, start: Int, count: Int) {
-  require is_block_of(whole, block, start), 0 <= count <= block.audio.size
-  claim identical(block.after(count), whole.after(start + count))
-
-  if count > 0 { block_keeps_step(whole, block, start, count - 1) }
+  knobs = knobs_for(layout, plan)
+  proof sets_each_head(untouched(layout, inertia), knobs[..layout.heads.size])
+  Machine(layout, inertia, knobs)
 }

@@ -25,4 +25,9 @@ pub inline fn saturated(drive: i32) -> Drive {
 const crawl = full_speed / 64
 
 // A head only responds to tape that's moving, so it fades out as the tape crawls to a stop.
-pub fn pickup_level(speed: Speed) -> NarrowGain { i32(min(speed, crawl) * unity / crawl) }
+pub fn pickup_level(speed: Speed) -> NarrowGain {
+  claim (result == unity) == (64 * speed >= full_speed)
+  claim if speed == 0 { result == 0 }
+
+  i32(min(speed, crawl) * unity / crawl)
+}

@@ -17,6 +17,8 @@ pub type Motor {
 } where 0 <= lead < inertia
 
 pub fn Motor.new(speed: Speed, inertia: Inertia) -> Motor {
+  claim result.speed == speed and result.target == speed and result.inertia == inertia
+
   Motor { speed, target: speed, inertia, lead: 0 }
 }
 

@@ -38,6 +38,8 @@ pub spec fn blank_strip(layout: Layout) -> Strip {
   }
 }
 
+pub spec fn Strip.is_blank(self) -> Bool { @position == 0 and @recordings.size == 0 }
+
 // Moves the tape for one sample. `kept` is how much of the last lap gets past the erase head.
 pub spec fn Strip.moved(self, speed: Speed, kept: Int) -> Strip {
   position = @position + speed

@@ -2,8 +2,9 @@
 // and any knob movements.
 import /mechanism/rhythm { RunningSpeed, delay }
 import /mechanism/units { Cells, Speed, steps_per_cell }
+import /tapeecho { Movement }
 import ./model { Model }
-import ./performance { Performance }
+import ./performance { Performance, all_turned, knobs_at }
 import ./strip { Recording, Strip, cell_of, deposit, weight }
 
 part proofs/timing
@@ -52,7 +53,7 @@ pub proof fn an_echo_arrives_with_its_tape(
 // Nothing is heard early or late. A head is exactly silent, unless a sound or a repeat was recorded
 // on tape that's now within 32 cells of it. Sound on sound and a thump would be heard on each lap.
 pub proof fn no_echo_comes_at_another_time(run: Performance, heard: Int, distance: Cells) {
-  require 0 <= heard < run.audio.size, starts_blank(run), erases_fully(run)
+  require 0 <= heard < run.audio.size, run.start.strip.is_blank(), erases_fully(run)
   require not (run.start.strip.splice is some(joint) and joint.thump != 0)
   require every time in 0..=heard {
     during(run, time).drive(run.audio[time]) == 0
@@ -78,13 +79,14 @@ pub proof fn no_echo_comes_at_another_time(run: Performance, heard: Int, distanc
 // Nothing is lost on the way. Each cell that has left the record head holds all that was ever
 // recorded on it, as far as its own flaws let it.
 pub proof fn cells_hold_their_recordings(run: Performance, count: Int) {
-  require 0 <= count <= run.audio.size, starts_blank(run), erases_fully(run)
+  require 0 <= count <= run.audio.size, run.start.strip.is_blank(), erases_fully(run)
   claim holds_its_recordings(run.after(count).strip)
 
   if count > 0 {
     (strip, now) = (run.after(count - 1).strip, during(run, count - 1))
     cells_hold_their_recordings(run, count - 1)
     takes_a_step(run, count - 1)
+    keeps_erasing(run, count)
     moving_keeps_cells(strip, now.motor.speed)
     recording_keeps_cells(now.strip, now.drive(run.audio[count - 1]), now.motor.speed)
   }
@@ -106,12 +108,11 @@ pub proof fn a_steady_tape_keeps_to_its_plan(
   travels_steadily(run, recorded, heard)
 }
 
-pub spec fn starts_blank(run: Performance) -> Bool {
-  run.start.strip.position == 0 and run.start.strip.recordings.size == 0
-}
-
+// Sound on sound is off, and is never turned up.
 pub spec fn erases_fully(run: Performance) -> Bool {
-  every time in 0..run.audio.size { during(run, time).mixer.sound_on_sound.gain == 0 }
+  run.start.mixer.sound_on_sound.is_off() and every movement in run.movements {
+    not (movement.knob is :sound_on_sound(level) and level > 0)
+  }
 }
 
 pub spec fn holds_its_recordings(strip: Strip) -> Bool {

@@ -6,6 +6,7 @@ proof fn takes_a_step(run: Performance, time: Int) {
   spec now = during(run, time)
   spec next = run.after(time + 1)
   claim now.motor == run.before(time).motor.next() and next.motor == now.motor
+  claim now.mixer == run.before(time).mixer.later(1) and next.mixer == now.mixer
   claim identical(
     now.strip,
     run.after(time).strip.moved(now.motor.speed, now.mixer.sound_on_sound.gain),
@@ -47,6 +48,30 @@ proof fn recording_stays(run: Performance, time: Int, count: Int) {
   keeps_its_loop(run, count - 1)
   takes_a_step(run, count - 1)
   if count > time + 1 { recording_stays(run, time, count - 1) }
+}
+
+proof fn knobs_keep_erasing(model: Model, movements: [Movement], time: Int) {
+  require model.mixer.sound_on_sound.is_off()
+  require every movement in movements {
+    not (movement.knob is :sound_on_sound(level) and level > 0)
+  }
+
+  claim all_turned(model, knobs_at(movements, time)).mixer.sound_on_sound.is_off()
+
+  if movements.size > 0 {
+    knobs_keep_erasing(model, movements[..movements.size - 1], time)
+  }
+}
+
+proof fn keeps_erasing(run: Performance, count: Int) {
+  require 0 <= count <= run.audio.size, erases_fully(run)
+  claim run.after(count).mixer.sound_on_sound.is_off()
+
+  if count > 0 {
+    keeps_erasing(run, count - 1)
+    knobs_keep_erasing(run.after(count - 1), run.movements, count - 1)
+    takes_a_step(run, count - 1)
+  }
 }
 
 proof fn moving_keeps_cells(strip: Strip, speed: Speed) {
