@@ -125,7 +125,8 @@ pub inline fn RecordHead.record(edit self, sample: Sample, speed: Speed, fractio
     invariant every j in 0..k { @sums[j] == (old @sums)[j] + dose * weights[j] }
     invariant every j in k..head_width { @sums[j] == (old @sums)[j] }
 
-    @sums[k] += i32(dose) * i32(weights[k])
+    // The claim shows that this never wraps, so it needs no guard.
+    @sums[k] = @sums[k] +% i32(dose) * i32(weights[k])
   }
 }
 
