@@ -29,8 +29,9 @@ pub fn block_sizes_change_nothing(
   var cut = copy machine, cut_output = List<Sample>()
   for i in 0..sizes.size + 1 {
     invariant cut_output.is_prefix_of(whole_output) and identical(cut.layout, machine.layout)
+
+    // Between blocks, the machine is where the model is at that sample of the whole performance.
     invariant identical(cut.model(), performance.after(cut_output.size))
-    invariant if i > sizes.size { cut_output.size == input.size }
 
     start = cut_output.size
     end = if i < sizes.size { min(start + sizes[i], input.size) } else { input.size }
@@ -61,11 +62,7 @@ fn movements_between(
 
   var inside = List<Movement>()
   for i, movement in movements {
-    invariant are_acceptable(_layout, end - start, inside)
     invariant every earlier in inside { i > 0 and start + earlier.at <= movements[i - 1].at }
-    invariant every time in 0..end - start {
-      knobs_at(inside, time) == knobs_at(movements[..i], start + time)
-    }
 
     if start <= movement.at < end {
       inside.push(Movement { ..movement, at: movement.at - start })

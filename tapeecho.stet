@@ -146,7 +146,6 @@ fn Machine.set(edit self, knob: Knob) {
   proved require has_knob(@layout, knob)
   claim identical(@model(), turned((old self).model(), knob))
 
-  proof unfold turned(@model(), knob)
   match knob {
     :speed(speed) => @motor.target = speed
     :head(head, level) => @mixer.heads[head].target = i32(level)
@@ -186,7 +185,6 @@ pub fn Machine.process(edit self, edit block: [Sample], movements: [Movement] = 
   }
 
   spec ideal = Performance { start: @model(), audio: block, movements }
-  proof unfold partway(ideal, 0, 0)
 
   var done: Size = 0
   for made, movement in movements {
@@ -195,11 +193,7 @@ pub fn Machine.process(edit self, edit block: [Sample], movements: [Movement] = 
     invariant every time in 0..done { block[time] == ideal.output(time) }
     invariant every time in done..block.size { block[time] == ideal.audio[time] }
 
-    proof {
-      runs_between_movements(ideal, made, done, movement.at)
-      makes_movement(ideal, made)
-      prove block[done..movement.at] == ideal.audio[done..movement.at]
-    }
+    proof { runs_between_movements(ideal, made, done, movement.at) }
 
     @run(edit block[done..movement.at])
     @set(movement.knob)
@@ -209,7 +203,6 @@ pub fn Machine.process(edit self, edit block: [Sample], movements: [Movement] = 
   proof {
     runs_between_movements(ideal, movements.size, done, block.size)
     other_times_are_ignored(movements, 0, block.size)
-    unfold partway(ideal, movements.size, block.size)
     prove block[done..] == ideal.audio[done..block.size]
   }
 

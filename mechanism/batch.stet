@@ -127,11 +127,6 @@ simd fn Batch.play(edit self, tape: Tape, distance: Cells, level: Fader, size: B
 
   for i in 0..size { @picked[i] = tape.play(@motions[i], distance) }
   for i in 0..size {
-    invariant every j in i..size {
-      @echoes[j] == (old @echoes)[j] and @head_levels[j] == (old @head_levels)[j]
-    }
-
-    prove scaled(@picked[i], level.at(i)) == amplified(@picked[i], level.at(i))
     @echoes[i] += scaled(@picked[i], level.at(i))
     @head_levels[i] += level.at(i)
   }

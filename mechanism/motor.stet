@@ -88,5 +88,4 @@ pub proof fn makes_63_percent(motor: Motor) {
   claim if motor.inertia >= 128 { 1000 * (left + 2) > 365 * motor.gap() }
 
   lag_after_time_constant(motor)
-  gap_follows_lag(motor.inertia, motor.gap(), motor.lag(), left, motor.after(motor.inertia).lag())
 }

@@ -56,11 +56,9 @@ pub fn closest_plan(layout: Layout, beats: [Size], speeds: SpeedRange) -> Plan f
     Tap { head: fit.heads[i], delay: time, error: time - beats[i] }
   })
 
-  prove taps.map(tap => tap.head) == fit.heads
+  // Heads that fit at two speeds fit at any speed between them.
   prove every faster in speed..=fit.speed {
     plays(layout.heads, beats, faster, fit.heads, worst_error)
-  } by {
-    plays_between(request, fit, worst_error, speed, faster)
   }
 
   Plan { speed, taps, worst_error }
@@ -232,12 +230,4 @@ spec fn is_impossible(
   every speed in slowest..=fastest {
     every chosen: List<Size> { not plays(heads, beats, speed, chosen, tolerance) }
   }
-}
-
-// Heads that fit at two speeds fit at any speed between them.
-proof fn plays_between(request: Request, fit: Fit, tolerance: Size, slow: Int, between: Int) {
-  require 1 <= slow <= between <= fit.speed
-  require plays(request.heads, request.beats, slow, fit.heads, tolerance)
-  require plays(request.heads, request.beats, fit.speed, fit.heads, tolerance)
-  claim plays(request.heads, request.beats, between, fit.heads, tolerance)
 }

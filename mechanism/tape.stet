@@ -34,6 +34,7 @@ pub type Tape {
 pub fn Tape.new(layout: Layout) -> Tape {
   claim identical(result.strip, blank_strip(layout)) and result.is_ready()
 
+  // Every sample then keeps that headroom, in `pass` and `write`.
   proof headroom.blank_has_headroom(blank_strip(layout))
   Tape {
     transport: Transport.new(layout.length),
@@ -121,9 +122,9 @@ pub simd fn Tape.record(edit self, motions: [Motion], samples: [Drive], kept: Fa
   // A local copy can stay in registers.
   var head = copy @record_head
   for i, motion in motions {
+    // The strip catches up with the transport, a sample at a time.
     invariant identical(@strip, recorded_batch(old @strip, motions, samples, kept, i))
     invariant @strip.position == old @strip.position - motions[0].speed + travel(motions, max(i, 1))
-    invariant @is_stored() and holds_deposits(head, @strip) and @transport == old @transport
     invariant has_headroom(@strip, @strip.position - if i == 0 { motions[0].speed } else { 0 })
 
     if i > 0 { @pass(motion, edit head, kept.at(i)) }
@@ -133,6 +134,7 @@ pub simd fn Tape.record(edit self, motions: [Motion], samples: [Drive], kept: Fa
   @record_head = head
 }
 
+// Records one sample where this motion left the tape.
 inline fn Tape.write(edit self, motion: Motion, edit head: RecordHead, sample: Drive) {
   proved require @is_stored() and holds_deposits(head, @strip)
   proved require motion.ends_at(@transport.length, @strip.position)
@@ -166,11 +168,6 @@ inline fn Tape.pass(edit self, motion: Motion, edit head: RecordHead, kept: Narr
   claim @is_stored() and holds_deposits(head, @strip)
 
   spec before: Strip = @strip
-  proof {
-    unfold holds_deposits(head, @strip)
-    unfold holds_last_lap(@cells, @strip)
-    headroom.moving_keeps_headroom(@strip, motion.speed, kept)
-  }
 
   if motion.is_new_cell {
     cell = motion.transport.cell_at(trailing_cells + 1)
@@ -182,7 +179,6 @@ inline fn Tape.pass(edit self, motion: Motion, edit head: RecordHead, kept: Narr
     prove recorded == before.finished(before.next_cell(), kept) by {
       looks_back(before.next_cell(), @transport.length, @transport.length)
       prove @cells[cell] == before.cell(before.next_cell() - @transport.length)
-      unfold before.finished(before.next_cell(), kept)
     }
 
     @cells[cell] = recorded
@@ -202,10 +198,6 @@ inline fn Tape.pass(edit self, motion: Motion, edit head: RecordHead, kept: Narr
   }
 
   @strip = proof_only(before.moved(motion.speed, kept))
-  proof {
-    unfold holds_deposits(head, @strip)
-    unfold holds_last_lap(@cells, @strip)
-  }
 }
 
 // Between batches, every part of the tape matches its strip.

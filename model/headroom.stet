@@ -23,6 +23,7 @@ spec fn is_in_budget(strip: Strip, point: Int, cell: Int) -> Bool {
 spec fn budget(k: Int, fraction: Int) -> Int {
   opaque
 
+  // This is the sum of `coming_weight` over the places that the cell has been through.
   passed_weight = total_weight(32) - total_weight(if k < 16 { k + 1 } else { k })
   (passed_weight + if k < 16 { 14_000 } else { 0 }) * exposure(steps_per_cell)
     + coming_weight(k) * exposure(fraction)
@@ -38,14 +39,6 @@ spec fn weight_limit(k: Int) -> Int {
   if 0 <= k < 32 { max_weight(k) } else { 0 }
 }
 
-proof fn budget_is_small(k: Int, fraction: Int) {
-  require 0 <= fraction < steps_per_cell
-  claim 0 <= budget(k, fraction) <= 72_000 * exposure(steps_per_cell)
-
-  unfold budget(k, fraction)
-  product_grows(coming_weight(k), exposure(fraction), coming_weight(k), exposure(steps_per_cell))
-}
-
 // The budget pays for a sample that stays in the same cell.
 proof fn pays_within_cell(k: Int, from: Int, to: Int, sample: Int, carry: Int) {
   require 0 <= from <= to < steps_per_cell, sample.abs() <= 24_576, 0 <= carry < steps_per_cell
@@ -55,11 +48,7 @@ proof fn pays_within_cell(k: Int, from: Int, to: Int, sample: Int, carry: Int) {
   unfold budget(k, from)
   unfold budget(k, to)
   gain_is_limited(sample, to - from, carry, weight_at(from, k), weight_at(to, k), coming_weight(k))
-  if phase_of(from) == phase_of(to) {
-    prove weight_at(from, k) == weight_at(to, k)
-  } else {
-    mul_monotonic(phase_of(from) + 1, phase_of(to), coming_weight(k))
-  }
+  if phase_of(from) == phase_of(to) { prove weight_at(from, k) == weight_at(to, k) }
 }
 
 // It also pays for one that brings the tape to a new cell.
@@ -72,11 +61,8 @@ proof fn pays_across_cells(k: Int, from: Int, to: Int, sample: Int, carry: Int) 
   least = min(coming_weight(k), coming_weight(k - 1))
   speed = steps_per_cell + to - from
   prove budget(k - 1, to) - budget(k, from)
-      == coming_weight(k) * (exposure(steps_per_cell) - exposure(from))
-        + coming_weight(k - 1) * exposure(to) by {
-    unfold budget(k, from)
-    unfold budget(k - 1, to)
-  }
+    == coming_weight(k) * (exposure(steps_per_cell) - exposure(from))
+      + coming_weight(k - 1) * exposure(to)
 
   product_is_within(sample, 24_576, speed, speed)
   product_is_within(sample * speed, 24_576 * speed, weight_at(to, k - 1), least)
@@ -89,7 +75,6 @@ proof fn pays_across_cells(k: Int, from: Int, to: Int, sample: Int, carry: Int) 
   mul_monotonic(least, coming_weight(k), steps_per_cell - from)
   mul_monotonic(least, coming_weight(k - 1), to)
   mul_monotonic(phase_of(from), 1023, coming_weight(k))
-  mul_nonnegative(phase_of(to), coming_weight(k - 1))
 }
 
 // What one sample adds to a cell's exact deposit, as its weight changes.
@@ -103,9 +88,7 @@ proof fn gain_is_limited(sample: Int, speed: Int, carry: Int, was: Int, now: Int
   claim gained(sample, speed, carry, was, now).abs()
     <= 24_576 * speed * most + if was == now { 0 } else { 2 * steps_per_cell * most }
 
-  product_is_within(sample, 24_576, speed, speed)
   product_is_within(sample * speed, 24_576 * speed, now, most)
-  product_is_within(carry, steps_per_cell, now - was, 2 * most)
 }
 
 proof fn stays_in_budget(strip: Strip, sample: Int, speed: Speed, cell: Int) {
@@ -134,8 +117,6 @@ pub proof fn recording_keeps_headroom(strip: Strip, sample: Int, speed: Speed) {
   claim has_headroom(strip.recorded(sample, speed), strip.position)
 
   next = strip.recorded(sample, speed)
-  unfold has_headroom(strip, strip.position - speed)
-  unfold has_headroom(next, strip.position)
   prove every cell in strip.next_cell()..strip.next_cell() + 33 {
     is_in_budget(next, strip.position, cell)
   } by {
@@ -143,7 +124,6 @@ pub proof fn recording_keeps_headroom(strip: Strip, sample: Int, speed: Speed) {
       stays_in_budget(strip, sample, speed, cell)
     } else {
       nothing_ahead(next.recordings, strip.position, cell)
-      budget_is_small(32, strip.position.floor_mod(steps_per_cell))
     }
   }
 }
@@ -151,17 +131,11 @@ pub proof fn recording_keeps_headroom(strip: Strip, sample: Int, speed: Speed) {
 pub proof fn moving_keeps_headroom(strip: Strip, speed: Speed, kept: Int) {
   require has_headroom(strip, strip.position)
   claim has_headroom(strip.moved(speed, kept), strip.position)
-
-  unfold has_headroom(strip, strip.position)
-  unfold has_headroom(strip.moved(speed, kept), strip.position)
 }
 
 pub proof fn blank_has_headroom(strip: Strip) {
   require strip.recordings.size == 0, strip.carry == 0
   claim has_headroom(strip, 0)
-
-  unfold has_headroom(strip, 0)
-  prove every cell in -15..18 { is_in_budget(strip, 0, cell) } by { budget_is_small(cell + 15, 0) }
 }
 
 pub proof fn deposits_fit(strip: Strip) {
@@ -169,9 +143,6 @@ pub proof fn deposits_fit(strip: Strip) {
   claim every k in 0..32 {
     deposit(strip.recordings, strip.next_cell() + k).abs() < 1 << 31
   } by {
-    unfold has_headroom(strip, strip.position)
-    prove is_in_budget(strip, strip.position, strip.next_cell() + k)
-    budget_is_small(k, strip.position.floor_mod(steps_per_cell))
     product_is_within(
       strip.carry,
       steps_per_cell,

@@ -73,7 +73,6 @@ pub proof fn no_echo_comes_at_another_time(run: Performance, heard: Int, distanc
   }
 
   is_silent_between_recordings(strip, point)
-  same_cells_sound_the_same(strip, during(run, heard).strip, point)
 }
 
 // Nothing is lost on the way. Each cell that has left the record head holds all that was ever

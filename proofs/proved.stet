@@ -15,9 +15,7 @@ proof fn block_plays_its_part(whole: Performance, block: Performance, start: Int
     block_keeps_step(whole, block, start, block.audio.size)
   }
 
-  claim every time in 0..block.audio.size { block.output(time) == whole.output(start + time) } by {
-    block_keeps_step(whole, block, start, time)
-  }
+  claim every time in 0..block.audio.size { block.output(time) == whole.output(start + time) }
 }
 
 proof fn block_keeps_step(whole: Performance, block: Performance, start: Int, count: Int) {

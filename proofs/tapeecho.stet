@@ -36,8 +36,6 @@ proof fn runs_up_to(performance: Performance, made: Int, from: Int, to: Int, tim
   claim identical(reached, partway(performance, made, time))
   claim if time < to { identical(reached, performance.before(time)) }
 
-  unfold partway(performance, made, time)
-  if time < to { other_times_are_ignored(performance.movements, made, time) }
   if time > from {
     runs_up_to(performance, made, from, to, time - 1)
     other_times_are_ignored(performance.movements[..made], 0, time)
@@ -58,19 +56,6 @@ proof fn runs_between_movements(performance: Performance, made: Int, from: Int, 
   } by {
     runs_up_to(performance, made, from, to, time)
   }
-}
-
-proof fn makes_movement(performance: Performance, made: Int) {
-  require 0 <= made < performance.movements.size
-
-  spec movement = performance.movements[made]
-  claim identical(
-    partway(performance, made + 1, movement.at),
-    turned(partway(performance, made, movement.at), movement.knob),
-  )
-
-  unfold partway(performance, made, performance.movements[made].at)
-  unfold partway(performance, made + 1, performance.movements[made].at)
 }
 
 proof fn carries_on(model: Model, audio: [Sample], piece: [Sample], start: Int, count: Int) {

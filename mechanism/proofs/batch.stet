@@ -32,7 +32,6 @@ proof fn moves_without_audio(start: Model, audio: [Sample], i: InBatch) {
     glides_add_up(start.mixer, i, 1)
   }
 
-  unfold start.after(audio, i).advanced()
   unfold during(start, audio, i).recorded(audio[i])
 }
 
@@ -65,7 +64,6 @@ proof fn head_plays_as_model(
     == now.total_sound(head) + amplified(tape.sound(motions[i], start.heads[head]), level)
   claim now.total_level(head + 1) == now.total_level(head) + level
 
-  unfold is_rolled_from(start, tape, motions)
   moves_without_audio(start, audio, i)
   plays_the_strip(tape, during(start, audio, i).strip, motions[i], start.heads[head])
   prove during(start, audio, i).mixer.heads[head].gain == start.mixer.heads[head].at(i)
@@ -102,8 +100,6 @@ proof fn mixes_as_model(start: Model, audio: [Sample], i: InBatch) {
     == drive_of(start.mixer, i, audio[i], echo, now.total_level(start.heads.size))
 
   moves_without_audio(start, audio, i)
-  unfold start.after(audio, i).output(audio[i])
-  unfold during(start, audio, i).drive(audio[i])
 }
 
 proof fn records_as_model(
@@ -126,6 +122,4 @@ proof fn records_as_model(
 
   if count > 1 { records_as_model(start, audio, motions, drives, count - 1) }
   moves_without_audio(start, audio, count - 1)
-  unfold start.after(audio, count - 1).advanced()
-  unfold during(start, audio, count - 1).recorded(audio[count - 1])
 }

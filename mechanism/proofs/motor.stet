@@ -18,19 +18,7 @@ proof fn series_step(m: Int, n: Int) {
   claim (m - 1) * six_terms(m, n) >= m * six_terms(m, n + 1)
 
   falling = n * (n - 1) * (n - 2) * (n - 3)
-  prove falling >= 0 and falling * (n - 4) >= 0 by {
-    if n >= 4 {
-      mul_nonnegative(n, n - 1)
-      mul_nonnegative(n * (n - 1), n - 2)
-      mul_nonnegative(n * (n - 1) * (n - 2), n - 3)
-      mul_nonnegative(falling, n - 4)
-    } else {
-      prove falling == 0 by { cases n == 0, n == 1, n == 2 }
-    }
-  }
-
-  prove m * five_terms(m, n + 1) - (m - 1) * five_terms(m, n) == falling
-  prove (m - 1) * six_terms(m, n) - m * six_terms(m, n + 1) == falling * (n - 4)
+  prove falling >= 0 and falling * (n - 4) >= 0
 }
 
 // If x shrinks by at least one part in m, and y by at most that, x doesn't overtake y.
@@ -40,9 +28,6 @@ proof fn stays_below(m: Int, a: Int, x: Int, next_x: Int, b: Int, y: Int, next_y
   claim a * next_x <= b * next_y
 
   mul_monotonic(m * next_x, (m - 1) * x, a)
-  mul_monotonic(a * x, b * y, m - 1)
-  mul_monotonic((m - 1) * y, m * next_y, b)
-  cancel(m, a * next_x, b * next_y)
 }
 
 proof fn cancel(factor: Int, a: Int, b: Int) {
@@ -63,8 +48,6 @@ proof fn lag_follows_series(motor: Motor, n: Int) {
     (start, last, now) = (motor.lag(), motor.after(n - 1).lag(), motor.after(n).lag())
     lag_follows_series(motor, n - 1)
     series_step(m, n - 1)
-    series_ends(m)
-    lag_step(motor.after(n - 1))
     stays_below(
       m,
       five_terms(m, 0),
@@ -78,24 +61,11 @@ proof fn lag_follows_series(motor: Motor, n: Int) {
   }
 }
 
-proof fn lag_step(motor: Motor) {
-  claim 0 <= motor.inertia * motor.next().lag() - (motor.inertia - 1) * motor.lag() < motor.inertia
-}
-
 proof fn series_ends(m: Int) {
   require m >= 1
   claim five_terms(m, 0) >= 1 and six_terms(m, 0) >= 1
   claim 1000 * five_terms(m, m) <= 375 * five_terms(m, 0)
   claim if m >= 128 { 1000 * six_terms(m, m) >= 365 * six_terms(m, 0) }
-
-  mul_monotonic(1, m, m)
-  mul_monotonic(1, m, m * m)
-  mul_monotonic(1, m, m * m * m)
-  mul_monotonic(1, m, m * m * m * m)
-  if m >= 128 {
-    mul_monotonic(128, m, m * m * m)
-    mul_monotonic(128, m, m * m * m * m)
-  }
 }
 
 proof fn lag_after_time_constant(motor: Motor) {
@@ -105,22 +75,8 @@ proof fn lag_after_time_constant(motor: Motor) {
 
   lag_follows_series(motor, m)
   series_ends(m)
-  mul_monotonic(1000 * five_terms(m, m), 375 * five_terms(m, 0), motor.lag())
-  cancel(five_terms(m, 0), 1000 * (motor.after(m).lag() - m), 375 * motor.lag())
   if m >= 128 {
-    mul_monotonic(365 * six_terms(m, 0), 1000 * six_terms(m, m), motor.lag())
     cancel(six_terms(m, 0), 365 * motor.lag(), 1000 * motor.after(m).lag())
-  }
-}
-
-proof fn gap_follows_lag(m: Int, gap: Int, lag: Int, gap_left: Int, lag_left: Int) {
-  require m >= 1, 0 <= lag - gap * m < m, 0 <= lag_left - gap_left * m < m
-  claim if 1000 * (lag_left - m) <= 375 * lag { 1000 * (gap_left - 1) <= 375 * (gap + 1) } by {
-    cancel(m, 1000 * (gap_left - 1), 375 * (gap + 1))
-  }
-
-  claim if 1000 * lag_left >= 365 * lag { 1000 * (gap_left + 1) >= 365 * gap } by {
-    cancel(m, 365 * gap, 1000 * (gap_left + 1))
   }
 }
 

@@ -11,6 +11,4 @@ pub spec fn total_weight(count: Int) -> Int {
 pub proof fn product_is_within(a: Int, most_a: Int, b: Int, most_b: Int) {
   require a.abs() <= most_a, b.abs() <= most_b
   claim (a * b).abs() <= most_a * most_b
-
-  product_grows(a.abs(), b.abs(), most_a, most_b)
 }

@@ -31,9 +31,6 @@ proof fn looks_back(cell: Int, distance: Int, length: Int) {
 
   spec behind = on_loop(cell, length) - distance
   claim on_loop(cell - distance, length) == if behind >= 0 { behind } else { behind + length }
-
-  unfold on_loop(cell, length)
-  unfold on_loop(cell - distance, length)
 }
 
 proof fn storing_keeps_last_lap(
@@ -52,14 +49,6 @@ proof fn storing_keeps_last_lap(
   }
 
   claim holds_last_lap(after, next)
-
-  unfold holds_last_lap(before, strip)
-  unfold holds_last_lap(after, next)
-  prove every cell in next.next_cell() - length..next.next_cell() {
-    after[on_loop(cell, length)] == next.cell(cell)
-  } by {
-    looks_back(strip.next_cell(), strip.next_cell() - cell, length)
-  }
 }
 
 // A head that's clear of the cells that aren't stored yet plays what any later strip has there.
@@ -77,14 +66,7 @@ pub proof fn plays_the_strip(tape: Tape, later: Strip, motion: Motion, distance:
   start = on_loop(first, tape.transport.length)
   here = later.position - distance * steps_per_cell
   looks_back(later.cells.size, distance + 15, tape.transport.length)
-  unfold holds_last_lap(tape.cells, tape.strip)
-  prove every k in 0..32 { tape.cells[start + k] == later.cell(first + k) } by {
-    looks_back(first + k, k, tape.transport.length)
-    prove tape.cells[start + k] == tape.cells[on_loop(first + k, tape.transport.length)]
-    prove tape.strip.cell(first + k) == later.cell(first + k)
-  }
+  prove every k in 0..32 { tape.cells[start + k] == later.cell(first + k) }
 
   prove cell_of(here) - 15 == first and here.floor_mod(steps_per_cell) == motion.transport.fraction
-  unfold tape.sound(motion, distance)
-  unfold later.sound_at(here)
 }

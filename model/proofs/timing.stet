@@ -13,7 +13,6 @@ proof fn takes_a_step(run: Performance, time: Int) {
   )
   claim identical(next.strip, now.strip.recorded(now.drive(run.audio[time]), now.motor.speed))
 
-  unfold run.before(time).advanced()
   unfold during(run, time).recorded(run.audio[time])
 }
 
@@ -24,7 +23,6 @@ proof fn travel_adds_up(run: Performance, from: Int, to: Int) {
   if to > from {
     travel_adds_up(run, from, to - 1)
     takes_a_step(run, to - 1)
-    takes_a_step(run, to)
   }
 }
 
@@ -33,10 +31,7 @@ proof fn keeps_its_loop(run: Performance, count: Int) {
   claim run.after(count).strip.splice == run.start.strip.splice
   claim run.after(count).strip.recordings.size == run.start.strip.recordings.size + count
 
-  if count > 0 {
-    keeps_its_loop(run, count - 1)
-    takes_a_step(run, count - 1)
-  }
+  if count > 0 { keeps_its_loop(run, count - 1) }
 }
 
 proof fn recording_stays(run: Performance, time: Int, count: Int) {
@@ -70,20 +65,12 @@ proof fn keeps_erasing(run: Performance, count: Int) {
   if count > 0 {
     keeps_erasing(run, count - 1)
     knobs_keep_erasing(run.after(count - 1), run.movements, count - 1)
-    takes_a_step(run, count - 1)
   }
 }
 
 proof fn moving_keeps_cells(strip: Strip, speed: Speed) {
   require holds_its_recordings(strip)
   claim holds_its_recordings(strip.moved(speed, 0))
-
-  next = strip.moved(speed, 0)
-  prove every cell in -15..next.next_cell() { next.cell(cell) == next.finished(cell, 0) } by {
-    prove next.cell(cell) == strip.finished(cell, 0)
-    unfold strip.finished(cell, 0)
-    unfold next.finished(cell, 0)
-  }
 }
 
 proof fn recording_keeps_cells(strip: Strip, sample: Int, speed: Speed) {
@@ -92,11 +79,7 @@ proof fn recording_keeps_cells(strip: Strip, sample: Int, speed: Speed) {
 
   next = strip.recorded(sample, speed)
   prove every cell in -15..next.next_cell() { next.cell(cell) == next.finished(cell, 0) } by {
-    prove next.cell(cell) == strip.finished(cell, 0)
     prove weight(strip.position, cell) == 0
-    prove deposit(next.recordings, cell) == deposit(strip.recordings, cell)
-    unfold strip.finished(cell, 0)
-    unfold next.finished(cell, 0)
   }
 }
 
@@ -111,7 +94,6 @@ proof fn deposits_nothing(recordings: [Recording], point: Int, cell: Int) {
 
   if recordings.last() is some(last) {
     deposits_nothing(recordings[..recordings.size - 1], point, cell)
-    prove last.dose == 0 or weight(last.position, cell) == 0
   }
 }
 
@@ -123,18 +105,7 @@ proof fn is_silent_between_recordings(strip: Strip, point: Int) {
   first = cell_of(point) - 15
   prove every k in 0..32 { strip.cell(first + k) == 0 } by {
     deposits_nothing(strip.recordings, point, first + k)
-    prove strip.finished(first + k, 0) == 0 by { unfold strip.finished(first + k, 0) }
   }
-
-  unfold strip.sound_at(point)
-}
-
-proof fn same_cells_sound_the_same(a: Strip, b: Strip, point: Int) {
-  require a.cells == b.cells
-  claim a.sound_at(point) == b.sound_at(point)
-
-  unfold a.sound_at(point)
-  unfold b.sound_at(point)
 }
 
 proof fn stays_steady(run: Performance, count: Int) {
@@ -154,6 +125,5 @@ proof fn travels_steadily(run: Performance, from: Int, to: Int) {
   if to > from {
     travels_steadily(run, from, to - 1)
     stays_steady(run, to + 1)
-    takes_a_step(run, to)
   }
 }
