@@ -99,6 +99,7 @@ test "the most heads that a machine can have don't overflow its mixer" {
   var machine = Machine(layout, 1, List.filled_by(2048, head => tapeecho.Knob.head(head, 0)))
   machine.turn(:sound_on_sound(unity))
   machine.turn(:echo(2 * unity))
+  machine.turn(:dry(each(0, unity)))
   loudest = List.filled(7000, i16(-32_768))
   _ = played(edit machine, loudest)
   for head in 0..2048 { machine.turn(:head(head, unity)) }
