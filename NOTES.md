@@ -9,12 +9,11 @@
 1. However I cut my audio into blocks, I get the same samples out.
 2. An echo arrives when its stretch of tape reaches the head, whatever the motor did on the way.
 3. The splice, the worn patches and the repeats stay on their own stretch of tape, at any speed.
-4. My rhythm gets the closest speed and heads that the machine has, and the error that I'm told is the error that I hear.
+4. My rhythm gets the closest speed and heads that the machine has, and the error that I'm told is the error that I hear. Of equally close plans, the one whose heads let the tape run fastest wins, since it sounds brightest.
 5. Processing a block never allocates, and no audio or knob movement crashes it or wraps a sample around.
-6. The motor takes its time, but it never overshoots, and it ends at exactly the speed that I set.
+6. The motor takes its time, over a small change as much as a large one. It never overshoots, and it ends at exactly the speed that I set.
 
 ## Other rules
-- Of equally close plans, the one whose heads let the tape run fastest wins, since it sounds brightest.
 - A plan's times hold for sound that's recorded once the motor is up to speed.
 - A slower tape holds less treble: about 20 kHz at full speed and 48 kHz, and in proportion below that.
 - The heads fade out below a 64th of full speed. A stopped tape is silent, records nothing and keeps what it has.

@@ -42,17 +42,37 @@ To hear it, `stet build demo/main.stet -o tmp/demo && tmp/demo` writes a tune wi
 With four heads and the knobs always moving, a sample takes 40 to 70 ns on a shared x86-64 core, or about 0.3% of it at 48 kHz. bench/main.stet measures that.
 
 ## What's proved
+These hold for any layout, audio and knob movements.
+
+**Processing**
+- Block sizes never change an output sample, or what the machine does next (proved.stet).
+- The output is exactly that of an ideal machine, in model/, which takes one sample at a time and has an endless tape and numbers of any size. So nothing wraps.
+- `Machine`, `process` and `turn` never panic, given the memory for the tape. The proof rests on a limit for each weight of the resampling kernel, which is checked as the package is built.
 - `process` and `turn` never allocate or free, and `process` always ends. It refuses movements exactly when one is out of order, outside the block or for a missing head, and then changes nothing.
-- A plan has the smallest worst error, in whole samples, of any allowed speed and any choice of heads taken in order. Each delay and error that it states is that of the first sample by which the tape has reached the head. Every rhythm that's in order, and has from one beat to as many as there are heads, gets a plan, without a panic.
-- In each sample the tape moves by exactly its speed, even where the loop comes around.
-- Each step of the motor brings it closer to the knob until it's there, and never past it. That the motor is what drives the tape is only tested.
 - The record amplifier is clean up to half of full scale, and never puts out more than three quarters.
 
+**The tape** (model/timing.stet)
+- In each sample the motor takes one step, and the tape moves by exactly the motor's speed, even where the loop comes around.
+- A head is centered on the point where a sample was recorded just when the tape has traveled that head's distance, whatever the motor did on the way. That the echo *peaks* there depends on the kernel's shape, which is only tested.
+- A head is exactly silent unless a sound or a repeat was recorded within 32 cells of the point that's under it. That's for a machine that has never had sound on sound, and whose splice has no thump, since those come around on each lap.
+- Every worn patch and the splice mark their own cells of the loop, on each lap, and no others. With no sound on sound, a cell holds what was recorded on it, as far as its flaws allow, until it has passed every head.
+
+**The motor**
+- It never moves away from the knob or past it. If the knob is left alone, it ends at exactly that speed.
+- At an inertia of 128 or more, it makes 63% of any change in `inertia` samples, up or down. That's to the nearest percent, and to within 2 of the 16,777,216 steps of speed. A lighter motor makes at least as much.
+
+**Plans**
+- A plan from `plan_rhythm` keeps to your speeds, and has the smallest worst error, in whole samples, of any of those speeds and any choice of heads taken in order. A tie goes to the heads that let the tape run fastest.
+- Each delay and error that it states is that of the first sample by which the tape has reached the head, on a machine that's up to speed and is left alone.
+- A machine that's built with `knobs_for` is at the plan's speed, with just the plan's heads on.
+- Every rhythm that's in order, and has from one beat to as many as there are heads, gets a plan, without a panic.
+
 ## What's only tested
-- Block sizes never change an output sample.
-- The output is exactly that of a slow, plain model, for loud noise with every knob moving.
-- An echo peaks within a sample of its tape reaching the head, at a steady or a changing speed, and so a machine plays a plan with the errors that it states.
-- Pitch bends with speed, and the splice, the patches and the repeats stay on their stretch of tape.
+The ideal machine shares the real one's kernel, the curves of its amplifier and of the fade at a crawl, and its knobs' first settings. So how it sounds is left to tests.
+- The output is exactly that of a second, plain model that shares no code. That's tried with every knob moving, on small loops and on a studio's loop with six heads, and with the knobs still on 2,048 heads.
+- An echo peaks within a sample of its tape reaching the head, at a steady or a changing speed, and so a plan's errors are the ones that you hear. The machine above is among those tried, as is one with a dozen heads on three seconds of tape.
+- Pitch bends with speed, and the splice and the patches are heard at the right times and depths.
 - Resampling errors are 55 dB down on tones of up to 0.2 cycles a cell, and aliasing is 60 dB down.
 - Repeats fade to exact silence at 95% feedback, and a runaway levels off.
-- No audio or knob movement makes the machine panic or wrap. Indexes and sums that aren't proved are checked at run time, apart from a playback head's sum, whose bound is tested for every row of the kernel.
+- The motor is at exactly its speed within 18 times its inertia.
+- Taking the heads out of order never gives a closer plan.
