@@ -1,7 +1,7 @@
 // The signal path. It takes a short batch of audio through one stage at a time, so that each loop
 // fits in registers, and the mixing is done on vectors.
-import /model/model { Model }
-import /model/strip { amplified, limited }
+import ../model/model { Model }
+import ../model/strip { amplified, limited }
 import ./circuit { Drive }
 import ./layout { Layout, max_heads }
 import ./mixer { Fader, Mixer, glides_add_up }

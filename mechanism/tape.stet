@@ -1,6 +1,6 @@
 // The loop of tape, as it moves past the heads.
-import /model/headroom { has_headroom }
-import /model/strip { Strip, blank_strip, cell_of, deposit, on_loop }
+import ../model/headroom { has_headroom }
+import ../model/strip { Strip, blank_strip, cell_of, deposit, on_loop }
 import ./circuit { Drive }
 import ./layout { Layout }
 import ./mixer { Fader }

@@ -3,8 +3,8 @@
 // A slow tape puts any number of samples in one cell, but each in proportion to the tape that it
 // covers. So a deposit is limited by how far its cell has come through the head. What's carried
 // from one sample to the next cancels out, except where the kernel moves on to another row.
-import /mechanism/resample { max_weight, phase_of, product_is_within, total_weight, weight_at }
-import /mechanism/units { Speed, steps_per_cell }
+import ../mechanism/resample { max_weight, phase_of, product_is_within, total_weight, weight_at }
+import ../mechanism/units { Speed, steps_per_cell }
 import ./strip { Recording, Strip, cell_of, deposit, weight }
 
 // `point` is where the last sample was recorded.

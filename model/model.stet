@@ -1,10 +1,10 @@
 // An ideal machine, which the real one is proved to match. It's never compiled.
 //
 // It takes one sample at a time, and so knows nothing of blocks or batches.
-import /mechanism/circuit { Drive, pickup_level, saturated }
-import /mechanism/mixer { Mixer }
-import /mechanism/motor { Motor }
-import /mechanism/units { Cells, Sample, steps_per_cell, unity }
+import ../mechanism/circuit { Drive, pickup_level, saturated }
+import ../mechanism/mixer { Mixer }
+import ../mechanism/motor { Motor }
+import ../mechanism/units { Cells, Sample, steps_per_cell, unity }
 import ./strip { Strip, amplified, limited }
 
 pub spec data Model { heads: List<Cells>, motor: Motor, mixer: Mixer, strip: Strip }

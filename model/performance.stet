@@ -1,9 +1,9 @@
 // What the ideal machine does with knobs, and with audio that has knob movements in it.
-import /mechanism/layout { Layout }
-import /mechanism/mixer { Mixer }
-import /mechanism/motor { Inertia, Motor }
-import /mechanism/units { Sample, full_speed }
-import /tapeecho { Knob, Movement }
+import ../mechanism/layout { Layout }
+import ../mechanism/mixer { Mixer }
+import ../mechanism/motor { Inertia, Motor }
+import ../mechanism/units { Sample, full_speed }
+import ../tapeecho { Knob, Movement }
 import ./model { Model }
 import ./strip { blank_strip }
 

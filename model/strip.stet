@@ -2,10 +2,10 @@
 //
 // It's one endless strip, with new cells for each lap, and its numbers have no limits. A position
 // is in steps from the point that was under the record head when the machine was new.
-import /mechanism/layout { Layout }
-import /mechanism/resample { rounded, weight_at }
-import /mechanism/units { Fraction, Sample, Speed, steps_per_cell, unity }
-import /mechanism/wear { Splice, WornPatch, level_at, thump_at }
+import ../mechanism/layout { Layout }
+import ../mechanism/resample { rounded, weight_at }
+import ../mechanism/units { Fraction, Sample, Speed, steps_per_cell, unity }
+import ../mechanism/wear { Splice, WornPatch, level_at, thump_at }
 
 // Where a sample was recorded, and how strongly.
 pub spec data Recording { position: Int, dose: Int }
