@@ -36,6 +36,16 @@ test "a beat that's out of reach gets the nearest end of the machine's range" {
   expect plan_rhythm(longest, [1 << 56], SpeedRange { slowest: 1 }).worst_error == 32 * full_speed
 }
 
+test "a beat that's out of reach doesn't cost another its nearest head" {
+  expect plan_rhythm(four_heads(), [24_000, 150_000]).taps.map(tap => (tap.head, tap.error))
+    == [(0, 0), (3, -54_000)]
+}
+
+test "nor do two beats that pull the speed in opposite ways" {
+  expect plan_rhythm(four_heads(), [3000, 39_000, 81_000]).taps.map(tap => (tap.head, tap.error))
+    == [(0, 13_800), (1, -5400), (3, -13_800)]
+}
+
 test "a plan keeps to the caller's speeds, though others would be closer" {
   speeds = SpeedRange { slowest: full_speed / 4, fastest: full_speed / 2 }
   expect plan_rhythm(four_heads(), [4000], speeds).taps
