@@ -42,6 +42,7 @@ pub fn closest_plan(layout: Layout, beats: [Size], speeds: SpeedRange) -> Plan f
   claim if succeeds { result.states_its_errors(layout, beats) }
   claim if succeeds { result.is_closest(layout, beats, speeds) }
   claim if succeeds { result.wins_ties(layout, beats, speeds) }
+  claim if succeeds { result.has_nearest_heads(layout, beats, speeds) }
 
   if beats.is_empty() { fail :no_beats }
   if beats.size > layout.heads.size { fail :more_beats_than_heads }
@@ -78,8 +79,30 @@ pub spec fn Plan.is_closest(self, layout: Layout, beats: [Size], speeds: SpeedRa
 
 // If any heads would be as close on a faster tape, so would these.
 pub spec fn Plan.wins_ties(self, layout: Layout, beats: [Size], speeds: SpeedRange) -> Bool {
+  @is_as_good_with(@heads(), layout, beats, speeds)
+}
+
+// The other beats count too. No heads that are as close and as fast have less error in total.
+pub spec fn Plan.has_nearest_heads(self, layout: Layout, beats: [Size], speeds: SpeedRange) -> Bool {
+  every other: List<Size> {
+    if @is_as_good_with(other, layout, beats, speeds) {
+      total_error(layout.heads, beats, @speed, @heads())
+        <= total_error(layout.heads, beats, @speed, other)
+    }
+  }
+}
+
+// Whether these heads are within the plan's worst error at its speed, and at any faster one that
+// some heads are.
+spec fn Plan.is_as_good_with(
+  self,
+  chosen: [Size],
+  layout: Layout,
+  beats: [Size],
+  speeds: SpeedRange,
+) -> Bool {
   every faster in @speed..=speeds.fastest {
-    plays(layout.heads, beats, faster, @heads(), @worst_error)
+    plays(layout.heads, beats, faster, chosen, @worst_error)
       or is_impossible(layout.heads, beats, faster, faster, @worst_error)
   }
 }
@@ -218,6 +241,14 @@ spec fn plays(heads: [Cells], beats: [Size], speed: Int, chosen: [Size], toleran
       and is_near(heads[chosen[i]], speed, beats[i], tolerance)
       and (i == 0 or chosen[i - 1] < chosen[i])
   }
+}
+
+// How far off the beats are, added up.
+spec fn total_error(heads: [Cells], beats: [Size], speed: RunningSpeed, chosen: [Size]) -> Int {
+  range_list(0, beats.size).sum(i => {
+    distance = heads.get(chosen.get(i) else 0) else 0
+    (delay(distance, speed) - (beats.get(i) else 0)).abs()
+  })
 }
 
 spec fn is_impossible(

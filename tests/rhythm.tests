@@ -1,7 +1,7 @@
 // The speeds and heads that are chosen for rhythms.
 import random
 import tapeecho {
-  Cells, Layout, Machine, Plan, SpeedRange, Tap, full_speed, knobs_for, plan_rhythm,
+  Cells, Layout, Machine, Plan, RunningSpeed, SpeedRange, Tap, full_speed, knobs_for, plan_rhythm,
 }
 import ./signals { click, peak, peak_time, played }
 
@@ -100,6 +100,21 @@ test "no speed and no choice of heads is closer than the plan" (seed: u32) {
   }
 
   expect plan.worst_error == best and plan.taps.map(tap => tap.error.abs()).max() == best
+}
+
+test "no beat passes over a nearer head that's left unused" (seed: u32, speed: RunningSpeed) {
+  var rng = random.new(seed)
+  layout = Layout(1100, rising(edit rng, 8, 32, 100))
+  delays = layout.heads.map(distance => (distance * full_speed + speed - 1) / speed)
+  spread = delays[7] / (1 + rng.below(4))
+  var beats = List.filled_by(1 + rng.below(8), _ => Size(rng.below(2 * spread)))
+  beats.sort()
+
+  plan = plan_rhythm(layout, beats, SpeedRange { slowest: speed, fastest: speed })
+  for head, delay in delays {
+    if plan.taps.any(tap => tap.head == head) { continue }
+    for i, tap in plan.taps { expect tap.error.abs() <= (delay - beats[i]).abs() }
+  }
 }
 
 test "the machine plays a plan with the errors that the plan states" (seed: u32) {
