@@ -62,7 +62,7 @@ These hold for any layout, audio and knob movements.
 - At an inertia of 128 or more, it makes 63% of any change in `inertia` samples, up or down. That's to the nearest percent, and to within 2 of the 16,777,216 steps of speed. A lighter motor makes at least as much.
 
 **Plans**
-- A plan from `plan_rhythm` keeps to your speeds, and has the smallest worst error, in whole samples, of any of those speeds and any choice of heads taken in order. A tie goes to the heads that let the tape run fastest.
+- A plan from `plan_rhythm` keeps to your speeds, and has the smallest worst error, in whole samples, of any of those speeds and any choice of heads taken in order. A tie goes to the heads that let the tape run fastest, and then to those with the least error in total at the plan's speed.
 - Each delay and error that it states is that of the first sample by which the tape has reached the head, on a machine that's up to speed and is left alone.
 - A machine that's built with `knobs_for` is at the plan's speed, with just the plan's heads on.
 - Every rhythm that's in order, and has from one beat to as many as there are heads, gets a plan, without a panic.

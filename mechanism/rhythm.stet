@@ -1,5 +1,6 @@
 // Chooses the speed and the heads that come closest to a rhythm.
 import ./layout { Layout }
+import ./matching { Matching, total_error }
 import ./units { Cells, Speed, full_speed, steps_per_cell }
 
 pub type RunningSpeed = Int where 1 <= it <= full_speed
@@ -34,6 +35,10 @@ pub fn delay(distance: Cells, speed: RunningSpeed) -> Size {
   (distance * steps_per_cell).ceil_div(speed)
 }
 
+fn delays(heads: [Cells], speed: RunningSpeed) -> List<Size> {
+  heads.map(distance => delay(distance, speed))
+}
+
 pub fn closest_plan(layout: Layout, beats: [Size], speeds: SpeedRange) -> Plan fails RhythmError {
   claim succeeds == (0 < beats.size <= layout.heads.size and beats.is_sorted())
   claim terminates
@@ -52,15 +57,30 @@ pub fn closest_plan(layout: Layout, beats: [Size], speeds: SpeedRange) -> Plan f
   worst_error = request.least_tolerance(speeds)
   fit = request.fastest_fit(speeds, worst_error) else panic("that tolerance can be met")
   speed = request.slowest_speed(fit, speeds.slowest, worst_error)
+
+  // The fit gave each beat the furthest head that would do, which needn't be the nearest.
+  matching = Matching {
+    beats,
+    delays: delays(layout.heads, speed),
+    soonest: delays(layout.heads, fit.speed),
+    tolerance: worst_error,
+  }
+
+  prove every other: List<Size> {
+    matching.allows(other)
+      == (plays(layout.heads, beats, speed, other, worst_error)
+        and plays(layout.heads, beats, fit.speed, other, worst_error))
+  }
+
+  prove matching.allows(fit.heads)
+  heads = matching.nearest_heads() else panic("the fit's own heads would do")
   taps = List.filled_by(beats.size, i => {
-    time = delay(layout.heads[fit.heads[i]], speed)
-    Tap { head: fit.heads[i], delay: time, error: time - beats[i] }
+    time = matching.delays[heads[i]]
+    Tap { head: heads[i], delay: time, error: time - beats[i] }
   })
 
   // Heads that fit at two speeds fit at any speed between them.
-  prove every faster in speed..=fit.speed {
-    plays(layout.heads, beats, faster, fit.heads, worst_error)
-  }
+  prove every faster in speed..=fit.speed { plays(layout.heads, beats, faster, heads, worst_error) }
 
   Plan { speed, taps, worst_error }
 }
@@ -83,11 +103,16 @@ pub spec fn Plan.wins_ties(self, layout: Layout, beats: [Size], speeds: SpeedRan
 }
 
 // The other beats count too. No heads that are as close and as fast have less error in total.
-pub spec fn Plan.has_nearest_heads(self, layout: Layout, beats: [Size], speeds: SpeedRange) -> Bool {
+pub spec fn Plan.has_nearest_heads(
+  self,
+  layout: Layout,
+  beats: [Size],
+  speeds: SpeedRange,
+) -> Bool {
+  times = delays(layout.heads, @speed)
   every other: List<Size> {
     if @is_as_good_with(other, layout, beats, speeds) {
-      total_error(layout.heads, beats, @speed, @heads())
-        <= total_error(layout.heads, beats, @speed, other)
+      total_error(beats, times, @heads()) <= total_error(beats, times, other)
     }
   }
 }
@@ -241,14 +266,6 @@ spec fn plays(heads: [Cells], beats: [Size], speed: Int, chosen: [Size], toleran
       and is_near(heads[chosen[i]], speed, beats[i], tolerance)
       and (i == 0 or chosen[i - 1] < chosen[i])
   }
-}
-
-// How far off the beats are, added up.
-spec fn total_error(heads: [Cells], beats: [Size], speed: RunningSpeed, chosen: [Size]) -> Int {
-  range_list(0, beats.size).sum(i => {
-    distance = heads.get(chosen.get(i) else 0) else 0
-    (delay(distance, speed) - (beats.get(i) else 0)).abs()
-  })
 }
 
 spec fn is_impossible(

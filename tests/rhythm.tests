@@ -46,6 +46,18 @@ test "nor do two beats that pull the speed in opposite ways" {
     == [(0, 13_800), (1, -5400), (3, -13_800)]
 }
 
+test "a beat gives up its nearest head if the next needs it more" {
+  layout = Layout(48_000, [3000, 6000, 9000, 12_000, 15_000])
+  plan = plan_rhythm(layout, [0, 7600, 9000], SpeedRange { slowest: full_speed })
+  expect plan.taps.map(tap => (tap.head, tap.error)) == [(0, 3000), (1, -1600), (2, 0)]
+}
+
+test "errors that add up to more than an Int holds are still planned" {
+  layout = Layout(400, List.filled_by(200, i => Cells(32 + i)))
+  plan = plan_rhythm(layout, List.filled(199, Size(1 << 56)))
+  expect plan.taps.map(tap => tap.head) == List.filled_by(199, i => Size(i + 1))
+}
+
 test "a plan keeps to the caller's speeds, though others would be closer" {
   speeds = SpeedRange { slowest: full_speed / 4, fastest: full_speed / 2 }
   expect plan_rhythm(four_heads(), [4000], speeds).taps
