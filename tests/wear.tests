@@ -19,6 +19,13 @@ test "the splice thumps past each head in turn, once in each lap" {
   expect thumps == [120, 270, 520, 670].map(cells => cells * slowdown)
 }
 
+test "a splice that starts out between the heads thumps on the first lap too" {
+  layout = Layout(1000, [300], Splice { center: each(0, 900), reach: 60, thump: 8000 })
+  var machine = echo_only(layout, 1, full_speed)
+  output = played(edit machine, silence(2000))
+  expect peak(output) > 7900 and output[..1000] == output[1000..]
+}
+
 test "a worn patch dips the sound when it reaches the head, though the speed is changing" {
   layout = Layout(500, [100], worn: [WornPatch { center: 200, reach: 30, loss: unity * 3 / 4 }])
   var machine = echo_only(layout, 600, full_speed), traveled = 0, dips = 0
