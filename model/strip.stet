@@ -63,6 +63,17 @@ pub spec fn Strip.sound_at(self, point: Int) -> Int {
   rounded(range_list(0, 32).sum(k => @cell(first + k) * weight(point, first + k)))
 }
 
+// What it would pick up there if nothing had been recorded.
+pub spec fn Strip.bare_sound_at(self, point: Int) -> Int {
+  first = cell_of(point) - 15
+  rounded(range_list(0, 32).sum(k => @bare_cell(first + k) * weight(point, first + k)))
+}
+
+// With no sound on it, a cell holds only its part of the splice's thump, the same on each lap.
+pub spec fn Strip.bare_cell(self, cell: Int) -> Sample {
+  limited(thump_at(@length, @splice, on_loop(cell, @length)))
+}
+
 // A cell is blank until it has left the record head.
 pub spec fn Strip.cell(self, cell: Int) -> Sample { @cells.get(cell + 15) else 0 }
 

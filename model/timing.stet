@@ -50,17 +50,19 @@ pub proof fn an_echo_arrives_with_its_tape(
   recording_stays(run, recorded, heard + 1)
 }
 
-// Nothing is heard early or late. A head is exactly silent, unless a sound or a repeat was recorded
-// on tape that's now within 32 cells of it. Sound on sound and a thump would be heard on each lap.
+// Nothing is heard early or late. A head plays only the bare tape, unless a sound or a repeat was
+// recorded within 32 cells of what's now under it. Sound on sound would be heard on each lap.
 pub proof fn no_echo_comes_at_another_time(run: Performance, heard: Int, distance: Cells) {
   require 0 <= heard < run.audio.size, run.start.strip.is_blank(), erases_fully(run)
-  require not (run.start.strip.splice is some(joint) and joint.thump != 0)
   require every time in 0..=heard {
     during(run, time).drive(run.audio[time]) == 0
       or (travel(run, time, heard) - distance * steps_per_cell).abs() >= 32 * steps_per_cell
   }
 
-  claim during(run, heard).sound(distance) == 0
+  spec now = during(run, heard)
+  claim now.sound(distance)
+    == run.start.strip.bare_sound_at(now.strip.position - distance * steps_per_cell)
+  claim (run.start.strip.splice is some(joint) and joint.thump != 0) or now.sound(distance) == 0
 
   cells_hold_their_recordings(run, heard + 1)
   takes_a_step(run, heard)
@@ -72,7 +74,7 @@ pub proof fn no_echo_comes_at_another_time(run: Performance, heard: Int, distanc
     recording_stays(run, time, heard + 1)
   }
 
-  is_silent_between_recordings(strip, point)
+  is_bare_between_recordings(strip, point)
 }
 
 // Nothing is lost on the way. Each cell that has left the record head holds all that was ever

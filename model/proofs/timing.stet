@@ -29,6 +29,7 @@ proof fn travel_adds_up(run: Performance, from: Int, to: Int) {
 proof fn keeps_its_loop(run: Performance, count: Int) {
   require 0 <= count <= run.audio.size
   claim run.after(count).strip.splice == run.start.strip.splice
+  claim run.after(count).strip.length == run.start.strip.length
   claim run.after(count).strip.recordings.size == run.start.strip.recordings.size + count
 
   if count > 0 { keeps_its_loop(run, count - 1) }
@@ -97,13 +98,13 @@ proof fn deposits_nothing(recordings: [Recording], point: Int, cell: Int) {
   }
 }
 
-proof fn is_silent_between_recordings(strip: Strip, point: Int) {
-  require holds_its_recordings(strip), not (strip.splice is some(joint) and joint.thump != 0)
+proof fn is_bare_between_recordings(strip: Strip, point: Int) {
+  require holds_its_recordings(strip)
   require every recording in strip.recordings { is_inaudible(recording, point) }
-  claim strip.sound_at(point) == 0
+  claim strip.sound_at(point) == strip.bare_sound_at(point)
 
   first = cell_of(point) - 15
-  prove every k in 0..32 { strip.cell(first + k) == 0 } by {
+  prove every k in 0..32 { strip.cell(first + k) == strip.bare_cell(first + k) } by {
     deposits_nothing(strip.recordings, point, first + k)
   }
 }
