@@ -34,13 +34,17 @@ pub type Tape {
 pub fn Tape.new(layout: Layout) -> Tape {
   claim identical(result.strip, blank_strip(layout)) and result.is_ready()
 
+  // The splice is part of the tape, so it thumps even before it has passed the record head.
+  coatings = coat_loop(layout.length, layout.splice, layout.worn)
+  cells = List.filled_by(layout.length + head_width, i => coatings[i % layout.length].thump)
+
   // Every sample then keeps that headroom, in `pass` and `write`.
   proof headroom.blank_has_headroom(blank_strip(layout))
   Tape {
     transport: Transport.new(layout.length),
     record_head: RecordHead.new(),
-    coatings: coat_loop(layout.length, layout.splice, layout.worn),
-    cells: List.filled(layout.length + head_width, i16(0)),
+    coatings,
+    cells,
     strip: proof_only(blank_strip(layout)),
   }
 }

@@ -40,6 +40,10 @@ pub spec fn blank_strip(layout: Layout) -> Strip {
 
 pub spec fn Strip.is_blank(self) -> Bool { @position == 0 and @recordings.size == 0 }
 
+pub spec fn Strip.is_same_loop(self, other: Strip) -> Bool {
+  @length == other.length and @splice == other.splice and @worn == other.worn
+}
+
 // Moves the tape for one sample. `kept` is how much of the last lap gets past the erase head.
 pub spec fn Strip.moved(self, speed: Speed, kept: Int) -> Strip {
   position = @position + speed
@@ -74,8 +78,8 @@ pub spec fn Strip.bare_cell(self, cell: Int) -> Sample {
   limited(thump_at(@length, @splice, on_loop(cell, @length)))
 }
 
-// A cell is blank until it has left the record head.
-pub spec fn Strip.cell(self, cell: Int) -> Sample { @cells.get(cell + 15) else 0 }
+// A cell is bare until it has left the record head.
+pub spec fn Strip.cell(self, cell: Int) -> Sample { @cells.get(cell + 15) else @bare_cell(cell) }
 
 // The cell that will be the next to leave the record head.
 pub spec fn Strip.next_cell(self) -> Int { @cells.size - 15 }

@@ -95,8 +95,8 @@ fn Model.turn(edit self, knob: Knob) {
   }
 }
 
-// The tape is blank until it has passed the record head.
-fn Model.cell(self, cell: Int) -> Int { @cells.get(cell) else 0 }
+// The tape has only its flaws until it has passed the record head.
+fn Model.cell(self, cell: Int) -> Int { @cells.get(cell) else after_wear(@layout, cell, 0) }
 
 fn Model.through(self, knob: Int, signal: Int) -> Int { signal * @levels[knob] / one }
 

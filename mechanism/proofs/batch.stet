@@ -9,6 +9,7 @@ spec fn during(start: Model, audio: [Sample], i: Int) -> Model { start.after(aud
 
 spec fn has_moved(start: Model, now: Model, samples: Size) -> Bool {
   now.heads == start.heads
+    and now.strip.is_same_loop(start.strip)
     and now.motor == start.motor.after(samples)
     and now.mixer == start.mixer.later(samples)
     and now.strip.position == start.strip.position + start.motor.travel(samples)

@@ -43,7 +43,7 @@ proof fn storing_keeps_last_lap(
   spec length = strip.length
 
   require holds_last_lap(before, strip), before.size >= length, after.size >= length
-  require next.length == strip.length, next.cells == strip.cells + [stored]
+  require next.is_same_loop(strip), next.cells == strip.cells + [stored]
   require every i in 0..length {
     after[i] == if i == on_loop(strip.next_cell(), length) { stored } else { before[i] }
   }
@@ -57,7 +57,7 @@ pub proof fn plays_the_strip(tape: Tape, later: Strip, motion: Motion, distance:
   spec point = later.position - distance * steps_per_cell
 
   require tape.is_stored(), motion.ends_at(length, later.position)
-  require tape.strip.cells.is_prefix_of(later.cells)
+  require later.is_same_loop(tape.strip), tape.strip.cells.is_prefix_of(later.cells)
   require later.cells.size - tape.strip.cells.size + 32 <= distance <= length - 32
 
   claim tape.sound(motion, distance) == later.sound_at(point)

@@ -28,8 +28,7 @@ proof fn travel_adds_up(run: Performance, from: Int, to: Int) {
 
 proof fn keeps_its_loop(run: Performance, count: Int) {
   require 0 <= count <= run.audio.size
-  claim run.after(count).strip.splice == run.start.strip.splice
-  claim run.after(count).strip.length == run.start.strip.length
+  claim run.after(count).strip.is_same_loop(run.start.strip)
   claim run.after(count).strip.recordings.size == run.start.strip.recordings.size + count
 
   if count > 0 { keeps_its_loop(run, count - 1) }
