@@ -26,6 +26,13 @@ test "a splice that starts out between the heads thumps on the first lap too" {
   expect peak(output) > 7900 and output[..1000] == output[1000..]
 }
 
+test "sound on sound doesn't make the splice's thump grow from lap to lap" {
+  layout = Layout(1000, [300], Splice { center: 200, reach: 60, thump: 8000 })
+  var erasing = echo_only(layout, 1, full_speed)
+  var keeping = Machine(layout, 1, [:dry(0), :sound_on_sound(each(unity / 2, unity))])
+  expect played(edit keeping, silence(10_000)) == played(edit erasing, silence(10_000))
+}
+
 test "a worn patch dips the sound when it reaches the head, though the speed is changing" {
   layout = Layout(500, [100], worn: [WornPatch { center: 200, reach: 30, loss: unity * 3 / 4 }])
   var machine = echo_only(layout, 600, full_speed), traveled = 0, dips = 0
