@@ -5,7 +5,7 @@ import ../mechanism/units { Cells, Speed, steps_per_cell }
 import ../tapeecho { Movement }
 import ./model { Model }
 import ./performance { Performance, all_turned, knobs_at }
-import ./strip { Recording, Strip, cell_of, deposit, weight }
+import ./strip { Recording, Strip, cell_of, deposit, on_loop, weight }
 
 part proofs/timing
 
@@ -77,6 +77,20 @@ pub proof fn no_echo_comes_at_another_time(run: Performance, heard: Int, distanc
   is_bare_between_recordings(strip, point)
 }
 
+// The tape doesn't change by being run. Until something is recorded, a head plays only the bare
+// tape, on every lap and with any sound on sound.
+pub proof fn an_unused_tape_stays_bare(run: Performance, heard: Int, distance: Cells) {
+  require 0 <= heard < run.audio.size, run.start.strip.is_blank(), records_nothing(run, heard + 1)
+
+  spec now = during(run, heard)
+  claim now.sound(distance)
+    == run.start.strip.bare_sound_at(now.strip.position - distance * steps_per_cell)
+
+  stays_bare(run, heard + 1)
+  takes_a_step(run, heard)
+  keeps_its_loop(run, heard + 1)
+}
+
 // Nothing is lost on the way. Each cell that has left the record head holds all that was ever
 // recorded on it, as far as its own flaws let it.
 pub proof fn cells_hold_their_recordings(run: Performance, count: Int) {
@@ -114,6 +128,12 @@ pub spec fn erases_fully(run: Performance) -> Bool {
   run.start.mixer.sound_on_sound.is_off() and every movement in run.movements {
     not (movement.knob is :sound_on_sound(level) and level > 0)
   }
+}
+
+// Neither the input nor the feedback puts anything on the tape, for this many samples.
+pub spec fn records_nothing(run: Performance, count: Int) -> Bool {
+  count <= run.audio.size
+    and every time in 0..count { during(run, time).drive(run.audio[time]) == 0 }
 }
 
 pub spec fn holds_its_recordings(strip: Strip) -> Bool {

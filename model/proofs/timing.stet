@@ -108,6 +108,33 @@ proof fn is_bare_between_recordings(strip: Strip, point: Int) {
   }
 }
 
+spec fn is_bare(strip: Strip) -> Bool {
+  (every recording in strip.recordings { recording.dose == 0 })
+    and every cell in -15..strip.next_cell() { strip.cell(cell) == strip.bare_cell(cell) }
+}
+
+proof fn moving_keeps_bare(strip: Strip, speed: Speed, kept: Int) {
+  require is_bare(strip)
+  claim is_bare(strip.moved(speed, kept))
+
+  cell = strip.next_cell()
+  deposits_nothing(strip.recordings, cell * steps_per_cell, cell)
+  prove on_loop(cell - strip.length, strip.length) == on_loop(cell, strip.length)
+  prove strip.finished(cell, kept) == strip.bare_cell(cell)
+}
+
+proof fn stays_bare(run: Performance, count: Int) {
+  require 0 <= count, run.start.strip.is_blank(), records_nothing(run, count)
+  claim is_bare(run.after(count).strip)
+
+  if count > 0 {
+    now = during(run, count - 1)
+    stays_bare(run, count - 1)
+    takes_a_step(run, count - 1)
+    moving_keeps_bare(run.after(count - 1).strip, now.motor.speed, now.mixer.sound_on_sound.gain)
+  }
+}
+
 proof fn stays_steady(run: Performance, count: Int) {
   require 0 <= count <= run.audio.size, run.movements.size == 0, run.start.motor.gap() == 0
   claim run.after(count).motor.gap() == 0 and run.after(count).motor.speed == run.start.motor.speed
