@@ -55,6 +55,7 @@ These hold for any layout, audio and knob movements.
 - In each sample the motor takes one step, and the tape moves by exactly the motor's speed, even where the loop comes around.
 - A head is centered on the point where a sample was recorded just when the tape has traveled that head's distance, whatever the motor did on the way. That the echo *peaks* there depends on the kernel's shape, which is only tested.
 - A head plays nothing but the splice's thump, from the first lap on, unless a sound or a repeat was recorded within 32 cells of the point that's under it. That's for a machine that has never had sound on sound, which brings sounds around again on each lap.
+- Running the tape doesn't change it. Until something is recorded, a head plays just the same thump on each lap, with any sound on sound.
 - Every worn patch and the splice mark their own cells of the loop, on each lap, and no others. With no sound on sound, a cell holds what was recorded on it, as far as its flaws allow, until it has passed every head.
 
 **The motor**

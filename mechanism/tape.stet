@@ -175,7 +175,11 @@ inline fn Tape.pass(edit self, motion: Motion, edit head: RecordHead, kept: Narr
 
   if motion.is_new_cell {
     cell = motion.transport.cell_at(trailing_cells + 1)
-    recorded = clipped(@coatings[cell].hold(head.release() + scaled(@cells[cell], kept)))
+    coating = @coatings[cell]
+
+    // Only the sound is kept. The thump is added afresh, so it would build up from lap to lap.
+    last_lap = i32(@cells[cell]) - coating.thump
+    recorded = clipped(coating.hold(head.release() + scaled(last_lap, kept)))
     prove cell == on_loop(before.next_cell(), @transport.length) by {
       looks_back(before.cells.size + 1, 16, @transport.length)
     }

@@ -111,7 +111,8 @@ fn Model.tick(edit self, input: Int) -> Int {
   newest = @position / cell_steps - 16
   if newest > -16 and not @cells.has(newest) {
     fresh = unweighted(@history.sum(((position, dose)) => dose * weight(position, newest)))
-    left_over = @through(sound_on_sound, @cell(newest - @layout.length))
+    last_lap = @cell(newest - @layout.length) - after_wear(@layout, newest, 0)
+    left_over = @through(sound_on_sound, last_lap)
     @cells[newest] = after_wear(@layout, newest, fresh + left_over).clamp(-32_768, 32_767)
     @history.retain(((position, _)) => position / cell_steps + 16 > newest)
   }
