@@ -39,7 +39,7 @@ To hear it, `stet build demo/main.stet -o tmp/demo && tmp/demo` writes a tune wi
 | `plan_rhythm(layout, beats, speeds)` | Chooses a speed and a head for each beat, and states the errors. It uses an eighth of full speed and up, unless you give a `SpeedRange`. It allocates. |
 | `knobs_for(layout, plan)` | Returns the knobs that play a plan. It allocates. |
 
-With four heads and the knobs always moving, a sample takes 40 to 70 ns on a shared x86-64 core, or about 0.3% of it at 48 kHz. bench/main.stet measures that.
+With four heads, blocks of 256 and the knobs always moving, a sample takes 40 to 70 ns on a shared x86-64 core, or about 0.3% of it at 48 kHz. bench/main.stet measures that.
 
 ## What's proved
 These hold for any layout, audio and knob movements.
@@ -71,9 +71,9 @@ These hold for any layout, audio and knob movements.
 ## What's only tested
 The ideal machine shares the real one's kernel, the curves of its amplifier and of the fade at a crawl, and its knobs' first settings. So how it sounds is left to tests.
 - The output is exactly that of a second, plain model that shares no code. That's tried with every knob moving, on small loops and on a studio's loop with six heads, and with the knobs still on 2,048 heads.
-- An echo peaks within a sample of its tape reaching the head, at a steady or a changing speed, and so a plan's errors are the ones that you hear. The machine above is among those tried, as is one with a dozen heads on three seconds of tape.
+- An echo peaks within a sample of its tape reaching the head, at a steady or a changing speed, and so a plan's errors are the ones that you hear. That's down to a 64th of full speed. The machine above is among those tried, as is one with a dozen heads on three seconds of tape.
 - Pitch bends with speed, and the splice and the patches are heard at the right times and depths.
 - Resampling errors are 55 dB down on tones of up to 0.2 cycles a cell, and aliasing is 60 dB down.
-- Repeats fade to exact silence at 95% feedback, and a runaway levels off.
+- Repeats fade to exact silence at up to 99.8% feedback on a steady tape, and at 95% while a motor with an inertia of 128 is shaken. A runaway levels off.
 - The motor is at exactly its speed within 18 times its inertia.
 - Taking the heads out of order never gives a closer plan.

@@ -28,7 +28,8 @@ pub type Cells = units.Cells
 pub type Speed = units.Speed
 pub const full_speed = units.full_speed
 
-// How many samples the motor takes to make 63% of a change. At 1 it follows the knob at once.
+// How many samples the motor takes to make 63% of a change. At 1 it follows the knob at once, but a
+// jump in speed records a click, and feedback can build on those. Use 128 or more to play the knob.
 pub type Inertia = motor.Inertia
 
 // A gain of `unity` leaves a signal as it is. A Level goes from 0 to that, and a Gain to twice it.
@@ -51,7 +52,7 @@ pub type RhythmError = rhythm.RhythmError
 pub type Knob =
   | speed(Speed)           // It starts at `full_speed`.
   | head(Size, Level)      // A head's index in the layout, and its level, which starts at `unity`.
-  | feedback(Gain)         // Repeats fade below `unity`, and build up above it. It starts at 0.
+  | feedback(Gain)         // Repeats fade up to 99.8%, and build up above `unity`. It starts at 0.
   | sound_on_sound(Level)  // How much of the last lap gets past the erase head. It starts at 0.
   | send(Gain)             // How much of the input is recorded. It starts at `unity`.
   | dry(Gain)              // How much of the input is in the output. It starts at `unity`.

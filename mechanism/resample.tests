@@ -7,6 +7,23 @@ test "every row adds up to 1, and can't overflow a playback head" {
   }
 }
 
+// Recording and playing each use a row, so a repeat gains at most 0.11% on its trip.
+test "no row makes any pitch more than 0.052% louder" {
+  for step in 0..=100 {
+    angles = List.filled_by(head_width, k => tau * F64(k * step) / 200.0)
+    (cosines, sines) = (angles.map(angle => angle.cos()), angles.map(angle => angle.sin()))
+    for weights in kernel {
+      var real = 0.0, imaginary = 0.0
+      for k, weight in weights {
+        real += F64(weight) * cosines[k]
+        imaginary += F64(weight) * sines[k]
+      }
+
+      expect (real * real + imaginary * imaginary).sqrt() < 1.000_52 * F64(1 << weight_bits)
+    }
+  }
+}
+
 // A cell gains a weight times the distance that the tape just moved, which is at most one cell. So
 // each bit of distance counts for no more than the largest weight in the cell that follows it.
 test "no way of driving the tape can overflow the record head" {

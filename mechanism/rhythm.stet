@@ -6,7 +6,8 @@ import ./units { Cells, Speed, full_speed, steps_per_cell }
 pub type RunningSpeed = Int where 1 <= it <= full_speed
 
 // The speeds that a plan may use. A slower tape gives longer delays, but is duller: at an eighth of
-// full speed, it holds about 2.5 kHz of audio that's sampled at 48 kHz.
+// full speed, it holds about 2.5 kHz of audio that's sampled at 48 kHz. Below a 64th of full speed,
+// the heads fade out too.
 pub data SpeedRange { slowest: RunningSpeed = full_speed / 8, fastest: RunningSpeed = full_speed }
   where slowest <= fastest
 

@@ -129,6 +129,14 @@ test "no beat passes over a nearer head that's left unused" (seed: u32, speed: R
   }
 }
 
+test "a plan's delay is heard within a sample, down to a 64th of full speed" {
+  layout = Layout(200, [100])
+  beat = each(799, 3333, 6399)
+  plan = plan_rhythm(layout, [beat], SpeedRange { slowest: full_speed / 64 })
+  var machine = Machine(layout, 1000, knobs_for(layout, plan) + [:dry(0)])
+  expect plan.worst_error == 0 and (peak_time(played(edit machine, click(7000))) - beat).abs() <= 1
+}
+
 test "the machine plays a plan with the errors that the plan states" (seed: u32) {
   var rng = random.new(seed)
   layout = Layout(700, rising(edit rng, 4, 70, 60))
