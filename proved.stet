@@ -62,6 +62,7 @@ fn movements_between(
 
   var inside = List<Movement>()
   for i, movement in movements {
+    // The movements that are kept stay in order.
     invariant every earlier in inside { i > 0 and start + earlier.at <= movements[i - 1].at }
 
     if start <= movement.at < end {

@@ -67,6 +67,7 @@ pub fn closest_plan(layout: Layout, beats: [Size], speeds: SpeedRange) -> Plan f
     tolerance: worst_error,
   }
 
+  // It allows just the heads that are as close and as fast, and the fit's are among them.
   prove every other: List<Size> {
     matching.allows(other)
       == (plays(layout.heads, beats, speed, other, worst_error)

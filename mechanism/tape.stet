@@ -148,18 +148,12 @@ inline fn Tape.write(edit self, motion: Motion, edit head: RecordHead, sample: D
   claim @is_stored() and holds_deposits(head, @strip)
 
   proof {
-    unfold holds_deposits(head, @strip)
-    unfold holds_last_lap(@cells, @strip)
     headroom.recording_keeps_headroom(@strip, sample, motion.speed)
     headroom.deposits_fit(@strip.recorded(sample, motion.speed))
   }
 
   head.record(sample, motion.speed, motion.transport.fraction)
   @strip = proof_only(@strip.recorded(sample, motion.speed))
-  proof {
-    unfold holds_deposits(head, @strip)
-    unfold holds_last_lap(@cells, @strip)
-  }
 }
 
 // Stores the cell that this motion took out from under the record head, if there is one.

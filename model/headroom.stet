@@ -45,10 +45,7 @@ proof fn pays_within_cell(k: Int, from: Int, to: Int, sample: Int, carry: Int) {
   claim gained(sample, to - from, carry, weight_at(from, k), weight_at(to, k)).abs()
     <= budget(k, to) - budget(k, from)
 
-  unfold budget(k, from)
-  unfold budget(k, to)
   gain_is_limited(sample, to - from, carry, weight_at(from, k), weight_at(to, k), coming_weight(k))
-  if phase_of(from) == phase_of(to) { prove weight_at(from, k) == weight_at(to, k) }
 }
 
 // It also pays for one that brings the tape to a new cell.
@@ -64,7 +61,6 @@ proof fn pays_across_cells(k: Int, from: Int, to: Int, sample: Int, carry: Int) 
     == coming_weight(k) * (exposure(steps_per_cell) - exposure(from))
       + coming_weight(k - 1) * exposure(to)
 
-  product_is_within(sample, 24_576, speed, speed)
   product_is_within(sample * speed, 24_576 * speed, weight_at(to, k - 1), least)
   product_is_within(
     carry,
@@ -87,8 +83,6 @@ proof fn gain_is_limited(sample: Int, speed: Int, carry: Int, was: Int, now: Int
   require was.abs() <= most, now.abs() <= most
   claim gained(sample, speed, carry, was, now).abs()
     <= 24_576 * speed * most + if was == now { 0 } else { 2 * steps_per_cell * most }
-
-  product_is_within(sample * speed, 24_576 * speed, now, most)
 }
 
 proof fn stays_in_budget(strip: Strip, sample: Int, speed: Speed, cell: Int) {

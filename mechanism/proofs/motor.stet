@@ -30,11 +30,6 @@ proof fn stays_below(m: Int, a: Int, x: Int, next_x: Int, b: Int, y: Int, next_y
   mul_monotonic(m * next_x, (m - 1) * x, a)
 }
 
-proof fn cancel(factor: Int, a: Int, b: Int) {
-  require factor >= 1, factor * a <= factor * b
-  claim a <= b
-}
-
 // Rounding adds less than 1 to the lag in each sample.
 proof fn lag_follows_series(motor: Motor, n: Int) {
   spec m = Int(motor.inertia)
@@ -75,9 +70,6 @@ proof fn lag_after_time_constant(motor: Motor) {
 
   lag_follows_series(motor, m)
   series_ends(m)
-  if m >= 128 {
-    cancel(six_terms(m, 0), 365 * motor.lag(), 1000 * motor.after(m).lag())
-  }
 }
 
 proof fn lag_shrinks(motor: Motor, n: Int) {

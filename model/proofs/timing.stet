@@ -117,6 +117,7 @@ proof fn moving_keeps_bare(strip: Strip, speed: Speed, kept: Int) {
   require is_bare(strip)
   claim is_bare(strip.moved(speed, kept))
 
+  // The next cell gets no deposit, and the last lap left it only the thump, which isn't kept.
   cell = strip.next_cell()
   deposits_nothing(strip.recordings, cell * steps_per_cell, cell)
   prove on_loop(cell - strip.length, strip.length) == on_loop(cell, strip.length)
