@@ -1,0 +1,31 @@
+// A caller who never touches the feeds or the cuts gets the samples that they got without them.
+// The fingerprints were taken before the machine had either, so don't take them again.
+import tapeecho { Layout, Machine, Sample, Splice, WornPatch, unity }
+import ./performance { Performance }
+
+fn fingerprint(audio: [Sample]) -> u64 {
+  var hash: u64 = 0
+  for sample in audio { hash = hash *% 1_000_003 +% u64.wrap(sample) }
+  hash
+}
+
+fn performed(layout: Layout, seed: u32) -> List<Sample> {
+  performance = Performance(seed, 30_000, layout.heads.size)
+  var machine = Machine(layout, 200, [:feedback(unity * 9 / 10), :head(0, unity / 3)])
+  var audio = copy performance.audio
+  machine.process(edit audio, performance.movements)
+  audio
+}
+
+test "with the other knobs all moving, a small loop gives the samples that it always has" {
+  layout = Layout(150, [32, 57, 118])
+  expect fingerprint(performed(layout, 1)) == 7_479_344_505_390_391_177
+  expect fingerprint(performed(layout, 2)) == 5_712_827_376_195_888_543
+}
+
+test "so does a long loop with flaws" {
+  splice = Splice { center: 3000, reach: 100, thump: 1500 }
+  worn = [WornPatch { center: 900, reach: 400, loss: 20_000 }]
+  layout = Layout(8000, [300, 600, 900, 1200, 5000], splice, worn)
+  expect fingerprint(performed(layout, 3)) == 13_717_985_846_430_066_243
+}
