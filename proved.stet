@@ -78,9 +78,9 @@ pub fn machine_for(layout: Layout, inertia: Inertia, plan: Plan) -> Machine {
   require plan.taps.all(tap => tap.head < layout.heads.size)
   claim succeeds and result.model().heads == layout.heads and result.model().strip.is_blank()
   claim succeeds and result.model().motor == Motor(plan.speed, inertia)
-  claim succeeds and every head, fader in result.model().mixer.heads {
-    fader.gain == fader.target
-      and fader.gain == if plan.taps.any(tap => tap.head == head) { unity } else { 0 }
+  claim succeeds and every head, channel in result.model().mixer.heads {
+    channel.level.gain == channel.level.target
+      and channel.level.gain == if plan.taps.any(tap => tap.head == head) { unity } else { 0 }
   }
 
   knobs = knobs_for(layout, plan)

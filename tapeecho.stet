@@ -37,6 +37,11 @@ pub type Level = units.Level
 pub type Gain = units.Gain
 pub const unity = units.unity
 
+// How much of a head goes back to the record head. It's a `:level(…)` of its own, or `:follow`,
+// which keeps it equal to the head's level. Feeds that add up to more than `unity` share the
+// feedback, which is divided by their total.
+pub type Feed = mixer.Feed
+
 pub type Layout = layout.Layout
 pub type LayoutError = layout.LayoutError
 pub type Splice = wear.Splice
@@ -51,7 +56,8 @@ pub type RhythmError = rhythm.RhythmError
 // A knob, and where to turn it to.
 pub type Knob =
   | speed(Speed)           // It starts at `full_speed`.
-  | head(Size, Level)      // A head's index in the layout, and its level, which starts at `unity`.
+  | head(Size, Level)      // A head's index in the layout, and how much is heard, at first `unity`.
+  | feed(Size, Feed)       // A head's index, and how much of it repeats. It starts at `:follow`.
   | feedback(Gain)         // Repeats fade up to 99.8%, and build up above `unity`. It starts at 0.
   | sound_on_sound(Level)  // How much of the last lap gets past the erase head. It starts at 0.
   | send(Gain)             // How much of the input is recorded. It starts at `unity`.
@@ -127,7 +133,7 @@ pub fn Machine.speed(self) -> Speed {
 }
 
 // Turns a knob just before the next sample. The motor follows as its inertia allows, and a level
-// glides at the rate of `unity` in 512 samples, so that it doesn't click.
+// or a feed glides at the rate of `unity` in 512 samples, so that it doesn't click.
 pub fn Machine.turn(edit self, knob: Knob) fails KnobError {
   claim never allocates
   claim never frees
@@ -140,7 +146,9 @@ pub fn Machine.turn(edit self, knob: Knob) fails KnobError {
 }
 
 fn Machine.check(self, knob: Knob) fails KnobError {
-  if knob is :head(head, _) and head >= @layout.heads.size { fail :no_such_head(head) }
+  if knob is :head(head, _) | :feed(head, _) and head >= @layout.heads.size {
+    fail :no_such_head(head)
+  }
 }
 
 fn Machine.set(edit self, knob: Knob) {
@@ -149,7 +157,8 @@ fn Machine.set(edit self, knob: Knob) {
 
   match knob {
     :speed(speed) => @motor.target = speed
-    :head(head, level) => @mixer.heads[head].target = i32(level)
+    :head(head, level) => @mixer.heads[head].level.target = i32(level)
+    :feed(head, feed) => @mixer.heads[head].feed_knob = feed
     :feedback(gain) => @mixer.feedback.target = i32(gain)
     :sound_on_sound(level) => @mixer.sound_on_sound.target = i32(level)
     :send(gain) => @mixer.send.target = i32(gain)
@@ -219,7 +228,7 @@ internal spec fn are_acceptable(layout: Layout, block_size: Int, movements: [Mov
 }
 
 spec fn has_knob(layout: Layout, knob: Knob) -> Bool {
-  not (knob is :head(head, _) and head >= layout.heads.size)
+  not (knob is :head(head, _) | :feed(head, _) and head >= layout.heads.size)
 }
 
 fn Machine.run(edit self, edit audio: [Sample]) {
@@ -270,7 +279,8 @@ pub fn plan_rhythm(layout: Layout, beats: [Size], speeds: SpeedRange = SpeedRang
 }
 
 // Returns the knobs that play a plan for this layout: its speed, its heads on, and the rest off.
-// The plan's times hold for what's recorded once the motor is up to speed.
+// They leave the feeds alone. The plan's times hold for what's recorded once the motor is up to
+// speed.
 pub fn knobs_for(layout: Layout, plan: Plan) -> List<Knob> {
   require plan.taps.all(tap => tap.head < layout.heads.size)
   claim result.size == layout.heads.size + 1 and result.last() == :speed(plan.speed)

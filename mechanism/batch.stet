@@ -4,7 +4,7 @@ import ../model/model { Model }
 import ../model/strip { amplified, limited }
 import ./circuit { Drive }
 import ./layout { Layout, max_heads }
-import ./mixer { Fader, Mixer, glides_add_up }
+import ./mixer { Channel, Mixer, glides_add_up }
 import ./motor { Motor }
 import ./resample { HeadSignal, head_width }
 import ./tape { Motion, Tape, plays_the_strip, recorded_batch }
@@ -21,8 +21,9 @@ pub type Batch {
   pub readonly distances: List<Cells>,
   motions: [Motion; max_batch],
   echoes: [Signal; max_batch] = [0; max_batch],
-  head_levels: [i32; max_batch] = [0; max_batch],
-  loop_gains: [NarrowGain; max_batch] = [0; max_batch],
+  returns: [Signal; max_batch] = [0; max_batch],
+  feeds: [i32; max_batch] = [0; max_batch],
+  repeats: [i32; max_batch] = [0; max_batch],
   drives: [Drive; max_batch] = [0; max_batch],
   picked: [HeadSignal; max_batch] = [0; max_batch],
 }
@@ -77,22 +78,26 @@ pub fn Batch.run(
   proof unfold is_rolled_from(model, tape, @motions[..size])
 
   @echoes[..size].fill(0)
-  @head_levels[..size].fill(0)
-  for head, level in mixer.heads {
+  @returns[..size].fill(0)
+  @feeds[..size].fill(0)
+  for head, channel in mixer.heads {
     invariant @has_played(model, audio, head)
     invariant every i in 0..size {
-      Int(@echoes[i]).abs() <= head << 17 and 0 <= @head_levels[i] <= head * unity
+      Int(@echoes[i]).abs() <= head << 17
+        and Int(@returns[i]).abs() <= head << 17
+        and 0 <= @feeds[i] <= head * unity
     }
 
     prove every i in 0..size {
-      during(model, audio, i).total_sound(head + 1)
-          == @echoes[i] + amplified(tape.sound(@motions[i], @distances[head]), level.at(i))
-        and during(model, audio, i).total_level(head + 1) == @head_levels[i] + level.at(i)
+      (now, sound) = (during(model, audio, i), tape.sound(@motions[i], @distances[head]))
+      now.total_sound(head + 1) == @echoes[i] + amplified(sound, channel.level.at(i))
+        and now.total_return(head + 1) == @returns[i] + amplified(sound, channel.feed_at(i))
+        and now.total_feed(head + 1) == @feeds[i] + channel.feed_at(i)
     } by {
       head_plays_as_model(model, audio, tape, @motions[..size], head, i)
     }
 
-    if not level.is_off() { @play(tape, @distances[head], level, size) }
+    if not channel.is_off() { @play(tape, @distances[head], channel, size) }
   }
 
   @mix(mixer, edit audio)
@@ -111,24 +116,30 @@ pub fn Batch.run(
   }
 }
 
-simd fn Batch.play(edit self, tape: Tape, distance: Cells, level: Fader, size: BatchSize) {
-  proved require distance + head_width <= tape.transport.length and level.never_boosts()
+simd fn Batch.play(edit self, tape: Tape, distance: Cells, channel: Channel, size: BatchSize) {
+  proved require distance + head_width <= tape.transport.length and channel.never_boosts()
   proved require every i in 0..size { @motions[i].transport.length == tape.transport.length }
   proved require every i in 0..size {
-    Int(@echoes[i]).abs() <= (max_heads - 1) << 17 and @head_levels[i] < max_heads * unity
+    Int(@echoes[i]).abs() <= (max_heads - 1) << 17
+      and Int(@returns[i]).abs() <= (max_heads - 1) << 17
+      and @feeds[i] < max_heads * unity
   }
 
   claim never panics
   claim every i in 0..size {
-    @echoes[i] == (old @echoes)[i] + amplified(tape.sound(@motions[i], distance), level.at(i))
+    sound = tape.sound(@motions[i], distance)
+    @echoes[i] == (old @echoes)[i] + amplified(sound, channel.level.at(i))
       and (Int(@echoes[i]) - (old @echoes)[i]).abs() <= 1 << 17
-      and @head_levels[i] == (old @head_levels)[i] + level.at(i)
+      and @returns[i] == (old @returns)[i] + amplified(sound, channel.feed_at(i))
+      and (Int(@returns[i]) - (old @returns)[i]).abs() <= 1 << 17
+      and @feeds[i] == (old @feeds)[i] + channel.feed_at(i)
   }
 
   for i in 0..size { @picked[i] = tape.play(@motions[i], distance) }
   for i in 0..size {
-    @echoes[i] += scaled(@picked[i], level.at(i))
-    @head_levels[i] += level.at(i)
+    @echoes[i] += scaled(@picked[i], channel.level.at(i))
+    @returns[i] += scaled(@picked[i], channel.feed_at(i))
+    @feeds[i] += channel.feed_at(i)
   }
 }
 
@@ -136,21 +147,24 @@ simd fn Batch.mix(edit self, mixer: Mixer, edit audio: [Sample]) {
   require audio.size <= max_batch
   claim never panics
   claim every i, input in old audio {
-    echo = amplified((old @echoes)[i], circuit.pickup_level(@motions[i].speed))
-    audio[i] == output_of(mixer, i, input, echo)
-      and @drives[i] == drive_of(mixer, i, input, echo, @head_levels[i])
+    pickup = circuit.pickup_level(@motions[i].speed)
+    repeat = repeat_of(mixer, i, amplified(@returns[i], pickup), @feeds[i])
+    audio[i] == output_of(mixer, i, input, amplified((old @echoes)[i], pickup))
+      and @drives[i] == drive_of(mixer, i, input, repeat)
   }
 
   for i in 0..audio.size {
-    @echoes[i] = scaled(@echoes[i], circuit.pickup_level(@motions[i].speed))
+    pickup = circuit.pickup_level(@motions[i].speed)
+    @echoes[i] = scaled(@echoes[i], pickup)
 
     // The heads share the feedback, so that bringing in another one can't start a runaway.
-    @loop_gains[i] = i32(u32(mixer.feedback.at(i)) * unity / u32(max(@head_levels[i], unity)))
+    loop_gain = i32(u32(mixer.feedback.at(i)) * unity / u32(max(@feeds[i], unity)))
+    @repeats[i] = scaled(scaled(@returns[i], pickup), loop_gain)
   }
 
   for i in 0..audio.size {
     (input, echo) = (audio[i], @echoes[i])
-    @drives[i] = circuit.saturated(scaled(input, mixer.send.at(i)) + scaled(echo, @loop_gains[i]))
+    @drives[i] = circuit.saturated(scaled(input, mixer.send.at(i)) + @repeats[i])
     audio[i] = clipped(scaled(input, mixer.dry.at(i)) + scaled(echo, mixer.echo.at(i)))
   }
 }

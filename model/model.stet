@@ -39,11 +39,16 @@ pub spec fn Model.recorded(self, input: Sample) -> Model {
 pub spec fn Model.drive(self, input: Sample) -> Drive {
   opaque
 
-  loop_gain = @mixer.feedback.gain * unity / max(@total_level(@heads.size), unity)
-  signal = amplified(input, @mixer.send.gain) + amplified(@echo(), loop_gain)
+  signal = amplified(input, @mixer.send.gain) + @repeat()
 
   // The amplifier is flat beyond this.
   saturated(i32(signal.clamp(-32_768, 32_768)))
+}
+
+// What the heads feed back. Feeds that add up to more than unity share the feedback.
+pub spec fn Model.repeat(self) -> Int {
+  loop_gain = @mixer.feedback.gain * unity / max(@total_feed(@heads.size), unity)
+  amplified(amplified(@total_return(@heads.size), pickup_level(@motor.speed)), loop_gain)
 }
 
 pub spec fn Model.echo(self) -> Int {
@@ -58,12 +63,18 @@ pub spec fn Model.sound(self, distance: Int) -> Int {
 // What the first few heads play together, each at its own level.
 pub spec fn Model.total_sound(self, count: Int) -> Int {
   if not 0 < count <= @heads.size { return 0 }
-  @total_sound(count - 1) + amplified(@sound(@heads[count - 1]), @mixer.heads[count - 1].gain)
+  @total_sound(count - 1) + amplified(@sound(@heads[count - 1]), @mixer.heads[count - 1].level.gain)
 }
 
-pub spec fn Model.total_level(self, count: Int) -> Int {
+// What they return to the record head together, each at its own feed.
+pub spec fn Model.total_return(self, count: Int) -> Int {
   if not 0 < count <= @heads.size { return 0 }
-  @total_level(count - 1) + @mixer.heads[count - 1].gain
+  @total_return(count - 1) + amplified(@sound(@heads[count - 1]), @mixer.heads[count - 1].feed)
+}
+
+pub spec fn Model.total_feed(self, count: Int) -> Int {
+  if not 0 < count <= @heads.size { return 0 }
+  @total_feed(count - 1) + @mixer.heads[count - 1].feed
 }
 
 // The machine after the first few samples of this audio, if no knob is turned.

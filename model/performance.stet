@@ -49,7 +49,8 @@ pub spec fn turned(model: Model, knob: Knob) -> Model {
   var motor = model.motor, mixer = model.mixer
   match knob {
     :speed(speed) => motor.target = speed
-    :head(head, level) => if head < mixer.heads.size { mixer.heads[head].target = i32(level) }
+    :head(head, level) => if head < mixer.heads.size { mixer.heads[head].level.target = i32(level) }
+    :feed(head, feed) => if head < mixer.heads.size { mixer.heads[head].feed_knob = feed }
     :feedback(gain) => mixer.feedback.target = i32(gain)
     :sound_on_sound(level) => mixer.sound_on_sound.target = i32(level)
     :send(gain) => mixer.send.target = i32(gain)

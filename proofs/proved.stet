@@ -29,7 +29,7 @@ proof fn sets_each_head(model: Model, knobs: [Knob]) {
   require knobs.size <= model.heads.size,
     every head, knob in knobs { knob is :head(turned, _) and turned == head }
   claim every head, knob in knobs {
-    knob is :head(_, level) and all_turned(model, knobs).mixer.heads[head].target == level
+    knob is :head(_, level) and all_turned(model, knobs).mixer.heads[head].level.target == level
   }
 
   if knobs.size > 0 { sets_each_head(model, knobs[..knobs.size - 1]) }

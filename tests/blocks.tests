@@ -41,6 +41,15 @@ test "so do a host's regular blocks" {
     == in_blocks(nearest, performance, [])
 }
 
+test "so do they while the repeats are being shaped" {
+  seed = u32(each(1..=3))
+  performance = Performance(seed, 3000).shaped(seed)
+  nearest = each(32, 95)
+  size = each(1, 31, 441)
+  expect in_blocks(nearest, performance, List.filled(3000 / size, size))
+    == in_blocks(nearest, performance, [])
+}
+
 test "a movement is the same as turning the knob just before its sample" (
   seed: u32,
   nearest: Nearest,

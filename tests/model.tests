@@ -3,7 +3,7 @@
 // Its tape is one endless strip, with a new cell for each lap. It keeps every cell that it ever
 // recorded, and works out each from the history of the samples that touched it.
 import math { pi }
-import tapeecho { Cells, Knob, Layout, Machine, Splice, WornPatch }
+import tapeecho { Cells, Feed, Knob, Layout, Machine, Splice, WornPatch }
 import ./performance { Nearest, Performance }
 
 const cell_steps = 16_777_216
@@ -72,6 +72,8 @@ data Model {
   total_lag: Int = 0,
   levels: List<Int>,
   level_knobs: List<Int>,
+  feeds: List<Int>,
+  feed_knobs: List<Feed>,
   position: Int = 0,
   total_recorded: Int = 0,
   history: List<(Int, Int)> = [],
@@ -80,13 +82,15 @@ data Model {
 
 fn Model.new(layout: Layout, inertia: Int) -> Model {
   levels: List<Int> = [0, 0, one, one, one] + List.filled(layout.heads.size, one)
-  Model { layout, inertia, levels, level_knobs: levels }
+  feed_knobs = List.filled(layout.heads.size, Feed.follow)
+  Model { layout, inertia, levels, level_knobs: levels, feeds: levels[first_head..], feed_knobs }
 }
 
 fn Model.turn(edit self, knob: Knob) {
   match knob {
     :speed(to) => @speed_knob = to
     :head(head, to) => @level_knobs[first_head + head] = to
+    :feed(head, to) => @feed_knobs[head] = to
     :feedback(to) => @level_knobs[feedback] = to
     :sound_on_sound(to) => @level_knobs[sound_on_sound] = to
     :send(to) => @level_knobs[send] = to
@@ -106,6 +110,11 @@ fn Model.tick(edit self, input: Int) -> Int {
   @total_lag += lag.abs()
   @speed += lag.sign() * (@total_lag.ceil_div(@inertia) - steps_taken)
   for i, knob in @level_knobs { @levels[i] = knob.clamp(@levels[i] - 64, @levels[i] + 64) }
+  for head, knob in @feed_knobs {
+    goal = if knob is :level(level) { level } else { @levels[first_head + head] }
+    @feeds[head] = goal.clamp(@feeds[head] - 64, @feeds[head] + 64)
+  }
+
   @position += @speed
 
   newest = @position / cell_steps - 16
@@ -117,7 +126,7 @@ fn Model.tick(edit self, input: Int) -> Int {
     @history.retain(((position, _)) => position / cell_steps + 16 > newest)
   }
 
-  var heard = 0
+  var heard = 0, fed = 0
   for head, distance in @layout.heads {
     at = @position - distance * cell_steps
     var sum = 0
@@ -126,12 +135,14 @@ fn Model.tick(edit self, input: Int) -> Int {
     }
 
     heard += @through(first_head + head, unweighted(sum))
+    fed += unweighted(sum) * @feeds[head] / one
   }
 
   heard = heard * min(@speed / 8, one) / one
-  share = @levels[feedback] * one / max(@levels[first_head..].sum(), one)
+  fed = fed * min(@speed / 8, one) / one
+  share = @levels[feedback] * one / max(@feeds.sum(), one)
   before = @total_recorded.floor_div(cell_steps)
-  @total_recorded += amplified(@through(send, input) + heard * share / one) * @speed
+  @total_recorded += amplified(@through(send, input) + fed * share / one) * @speed
   @history.push((@position, @total_recorded.floor_div(cell_steps) - before))
   (@through(dry, input) + @through(echo, heard)).clamp(-32_768, 32_767)
 }
@@ -163,6 +174,11 @@ test "the machine gives exactly the plain model's samples" (
   worn = [WornPatch { center: 90, reach: 20, loss: 20_000 }]
   layout = Layout(nearest + 69, [nearest, nearest + 15, nearest + 37], splice, worn)
   expect_as_model(layout, Int(lag) + 1, Performance(seed, 400))
+}
+
+test "so does one whose repeats are being shaped" (seed: u32, nearest: Nearest) {
+  layout = Layout(nearest + 69, [nearest, nearest + 15, nearest + 37])
+  expect_as_model(layout, 50, Performance(seed, 1200).shaped(seed))
 }
 
 test "so does a studio's machine, for more than a lap in one block" {

@@ -22,6 +22,29 @@ pub fn Performance.new(seed: u32, size: Size, head_count: Size = 3) -> Performan
   Performance { audio: List.filled_by(size, _ => i16(rng.below(65_536) - 32_768)), movements }
 }
 
+// The same performance, with the feedback section's knobs turned over it too.
+pub fn Performance.shaped(self, seed: u32, head_count: Size = 3) -> Performance {
+  var rng = random.new(Int(seed) + 1), movements = copy @movements
+  spacing = if seed % 3 == 0 { 200 } else { 20 }
+  for at in 0..@audio.size {
+    if at == 0 or rng.below(spacing) == 0 {
+      for _ in 0..=rng.below(3) {
+        movements.push(Movement { at, knob: any_shaping_knob(edit rng, head_count) })
+      }
+    }
+  }
+
+  Performance { audio: @audio, movements: movements.sorted_by(movement => movement.at) }
+}
+
+fn any_shaping_knob(edit rng: random.Rng, head_count: Size) -> Knob {
+  match rng.below(4) {
+    0 => :feedback(any_setting(edit rng, 2 * unity))
+    1 => :feed(rng.below(head_count), :follow)
+    else => :feed(rng.below(head_count), :level(any_setting(edit rng, unity)))
+  }
+}
+
 fn any_knob(edit rng: random.Rng, head_count: Size) -> Knob {
   match rng.below(9) {
     0 | 1 => :speed(any_setting(edit rng, full_speed))

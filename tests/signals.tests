@@ -1,6 +1,6 @@
 // Sounds to play into a machine, and ways to measure what comes out.
 import math { tau }
-import tapeecho { Inertia, Layout, Machine, Sample, Speed }
+import tapeecho { Inertia, Knob, Layout, Machine, Sample, Speed, unity }
 
 pub fn silence(size: Size) -> List<Sample> { List.filled(size, i16(0)) }
 
@@ -12,6 +12,15 @@ pub fn tone(size: Size, period: Int, amplitude: Int = 10_000) -> List<Sample> {
     exact = F64(amplitude) * (tau * F64(t) / F64(period)).sin()
     i16(exact.round().to_int() else panic("a sine is finite"))
   })
+}
+
+// Ten cycles of 1 kHz at 48 kHz, and then silence.
+pub fn burst(size: Size) -> List<Sample> { tone(480, 48, 8000) + silence(size - 480) }
+
+// A second of flawless tape at 48 kHz, with no dry signal, and just these of its four heads heard.
+pub fn four_heads(heard: [Size], knobs: [Knob]) -> Machine {
+  levels = List.filled_by(4, head => Knob.head(head, if heard.has(head) { unity } else { 0 }))
+  Machine(Layout(48_000, [3000, 6000, 9000, 12_000]), 1, levels + [:dry(0)] + knobs)
 }
 
 pub fn echo_only(layout: Layout, inertia: Inertia, speed: Speed) -> Machine {

@@ -60,21 +60,25 @@ proof fn head_plays_as_model(
   require i + head_width <= start.heads[head] <= tape.transport.length - head_width
 
   spec now = during(start, audio, i)
-  spec level = start.mixer.heads[head].at(i)
-  claim now.total_sound(head + 1)
-    == now.total_sound(head) + amplified(tape.sound(motions[i], start.heads[head]), level)
-  claim now.total_level(head + 1) == now.total_level(head) + level
+  spec sound = tape.sound(motions[i], start.heads[head])
+  spec level = start.mixer.heads[head].level.at(i)
+  spec feed = start.mixer.heads[head].feed_at(i)
+  claim now.total_sound(head + 1) == now.total_sound(head) + amplified(sound, level)
+  claim now.total_return(head + 1) == now.total_return(head) + amplified(sound, feed)
+  claim now.total_feed(head + 1) == now.total_feed(head) + feed
 
   moves_without_audio(start, audio, i)
   plays_the_strip(tape, during(start, audio, i).strip, motions[i], start.heads[head])
-  prove during(start, audio, i).mixer.heads[head].gain == start.mixer.heads[head].at(i)
+  prove during(start, audio, i).mixer.heads[head].level.gain == start.mixer.heads[head].level.at(i)
+  prove during(start, audio, i).mixer.heads[head].feed == start.mixer.heads[head].feed_at(i)
 }
 
 // Whether the batch has what the model's first few heads play.
 spec fn Batch.has_played(self, start: Model, audio: [Sample], heads: Int) -> Bool {
   audio.size <= max_batch and every i in 0..audio.size {
     @echoes[i] == during(start, audio, i).total_sound(heads)
-      and @head_levels[i] == during(start, audio, i).total_level(heads)
+      and @returns[i] == during(start, audio, i).total_return(heads)
+      and @feeds[i] == during(start, audio, i).total_feed(heads)
   }
 }
 
@@ -82,9 +86,12 @@ spec fn output_of(mixer: Mixer, i: InBatch, input: Sample, echo: Int) -> Sample 
   limited(amplified(input, mixer.dry.at(i)) + amplified(echo, mixer.echo.at(i)))
 }
 
-spec fn drive_of(mixer: Mixer, i: InBatch, input: Sample, echo: Int, head_level: Int) -> Drive {
-  loop_gain = mixer.feedback.at(i) * unity / max(head_level, unity)
-  signal = amplified(input, mixer.send.at(i)) + amplified(echo, loop_gain)
+spec fn repeat_of(mixer: Mixer, i: InBatch, returned: Int, total_feed: Int) -> Int {
+  amplified(returned, mixer.feedback.at(i) * unity / max(total_feed, unity))
+}
+
+spec fn drive_of(mixer: Mixer, i: InBatch, input: Sample, repeat: Int) -> Drive {
+  signal = amplified(input, mixer.send.at(i)) + repeat
   circuit.saturated(i32(signal.clamp(-32_768, 32_768)))
 }
 
@@ -92,13 +99,12 @@ proof fn mixes_as_model(start: Model, audio: [Sample], i: InBatch) {
   require i < audio.size
 
   spec now = during(start, audio, i)
-  spec echo = amplified(
-    now.total_sound(start.heads.size),
-    circuit.pickup_level(start.motor.after(i + 1).speed),
-  )
+  spec pickup = circuit.pickup_level(start.motor.after(i + 1).speed)
+  spec echo = amplified(now.total_sound(start.heads.size), pickup)
+  spec returned = amplified(now.total_return(start.heads.size), pickup)
   claim start.after(audio, i).output(audio[i]) == output_of(start.mixer, i, audio[i], echo)
-  claim now.drive(audio[i])
-    == drive_of(start.mixer, i, audio[i], echo, now.total_level(start.heads.size))
+  claim now.repeat() == repeat_of(start.mixer, i, returned, now.total_feed(start.heads.size))
+  claim now.drive(audio[i]) == drive_of(start.mixer, i, audio[i], now.repeat())
 
   moves_without_audio(start, audio, i)
 }
