@@ -6,6 +6,8 @@
 pub module
 
 import ./mechanism/batch { Batch }
+import ./mechanism/cuts { Cuts }
+import ./mechanism/filter
 import ./mechanism/layout
 import ./mechanism/mixer { Mixer }
 import ./mechanism/motor { Motor }
@@ -42,6 +44,10 @@ pub const unity = units.unity
 // feedback, which is divided by their total.
 pub type Feed = mixer.Feed
 
+// The pitch at which a cut takes off 3 dB, from 8 to 8,192, in 32,768ths of the sample rate. At
+// 48 kHz, 2,048 is 3 kHz. A cut acts only on what's fed back, once on each trip.
+pub type Corner = filter.Corner
+
 pub type Layout = layout.Layout
 pub type LayoutError = layout.LayoutError
 pub type Splice = wear.Splice
@@ -59,6 +65,8 @@ pub type Knob =
   | head(Size, Level)      // A head's index in the layout, and how much is heard, at first `unity`.
   | feed(Size, Feed)       // A head's index, and how much of it repeats. It starts at `:follow`.
   | feedback(Gain)         // Repeats fade up to 99.8%, and build up above `unity`. It starts at 0.
+  | bass_cut(Corner?)      // Thins the repeats. It starts at `none`, which is off.
+  | treble_cut(Corner?)    // Darkens the repeats. It starts at `none` too.
   | sound_on_sound(Level)  // How much of the last lap gets past the erase head. It starts at 0.
   | send(Gain)             // How much of the input is recorded. It starts at `unity`.
   | dry(Gain)              // How much of the input is in the output. It starts at `unity`.
@@ -85,6 +93,7 @@ pub type Machine {
   motor: Motor,
   tape: Tape,
   mixer: Mixer,
+  cuts: Cuts,
   batch: Batch,
 }
   claim @tape.is_ready() and @batch.suits(@tape.transport.length)
@@ -93,7 +102,13 @@ pub type Machine {
 
 // The ideal machine that this one matches. The files in model/ say what that does.
 internal spec fn Machine.model(self) -> Model {
-  Model { heads: @layout.heads, motor: @motor, mixer: @mixer, strip: @tape.strip }
+  Model {
+    heads: @layout.heads,
+    motor: @motor,
+    mixer: @mixer,
+    cuts: @cuts.ideal(),
+    strip: @tape.strip,
+  }
 }
 
 // Builds a machine with a blank tape. These knobs are already set, and the motor is up to speed.
@@ -110,6 +125,7 @@ pub fn Machine.new(take layout: Layout, inertia: Inertia, knobs: [Knob] = []) ->
     motor: Motor(full_speed, inertia),
     tape: Tape.new(layout),
     mixer: Mixer.new(layout.heads.size),
+    cuts: Cuts(none, none),
     batch: Batch.new(layout),
     layout,
   }
@@ -122,6 +138,7 @@ pub fn Machine.new(take layout: Layout, inertia: Inertia, knobs: [Knob] = []) ->
 
   machine.motor = Motor(machine.motor.target, inertia)
   machine.mixer.settle()
+  machine.cuts = Cuts(machine.cuts.treble.knob, machine.cuts.bass.knob)
   machine
 }
 
@@ -133,7 +150,8 @@ pub fn Machine.speed(self) -> Speed {
 }
 
 // Turns a knob just before the next sample. The motor follows as its inertia allows, and a level
-// or a feed glides at the rate of `unity` in 512 samples, so that it doesn't click.
+// or a feed glides at the rate of `unity` in 512 samples, so that it doesn't click. A cut fades
+// to its new setting within 1,024 samples.
 pub fn Machine.turn(edit self, knob: Knob) fails KnobError {
   claim never allocates
   claim never frees
@@ -160,6 +178,8 @@ fn Machine.set(edit self, knob: Knob) {
     :head(head, level) => @mixer.heads[head].level.target = i32(level)
     :feed(head, feed) => @mixer.heads[head].feed_knob = feed
     :feedback(gain) => @mixer.feedback.target = i32(gain)
+    :bass_cut(corner) => @cuts.bass.knob = corner
+    :treble_cut(corner) => @cuts.treble.knob = corner
     :sound_on_sound(level) => @mixer.sound_on_sound.target = i32(level)
     :send(gain) => @mixer.send.target = i32(gain)
     :dry(gain) => @mixer.dry.target = i32(gain)
@@ -256,7 +276,7 @@ fn Machine.run(edit self, edit audio: [Sample]) {
       carries_on((old self).model(), old audio, audio[start..end], start, i - start)
     }
 
-    @batch.run(edit @motor, edit @tape, edit @mixer, edit audio[start..end])
+    @batch.run(edit @motor, edit @tape, edit @mixer, edit @cuts, edit audio[start..end])
     start = end
   }
 }
@@ -279,8 +299,8 @@ pub fn plan_rhythm(layout: Layout, beats: [Size], speeds: SpeedRange = SpeedRang
 }
 
 // Returns the knobs that play a plan for this layout: its speed, its heads on, and the rest off.
-// They leave the feeds alone. The plan's times hold for what's recorded once the motor is up to
-// speed.
+// They leave the feeds and the cuts alone. The plan's times hold for what's recorded once the motor
+// is up to speed.
 pub fn knobs_for(layout: Layout, plan: Plan) -> List<Knob> {
   require plan.taps.all(tap => tap.head < layout.heads.size)
   claim result.size == layout.heads.size + 1 and result.last() == :speed(plan.speed)

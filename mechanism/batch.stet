@@ -3,8 +3,10 @@
 import ../model/model { Model }
 import ../model/strip { amplified, limited }
 import ./circuit { Drive }
+import ./cuts { Cuts }
+import ./filter { Filtered, max_repeat }
 import ./layout { Layout, max_heads }
-import ./mixer { Channel, Mixer, glides_add_up }
+import ./mixer { Channel, Fader, Mixer, glides_add_up }
 import ./motor { Motor }
 import ./resample { HeadSignal, head_width }
 import ./tape { Motion, Tape, plays_the_strip, recorded_batch }
@@ -23,7 +25,7 @@ pub type Batch {
   echoes: [Signal; max_batch] = [0; max_batch],
   returns: [Signal; max_batch] = [0; max_batch],
   feeds: [i32; max_batch] = [0; max_batch],
-  repeats: [i32; max_batch] = [0; max_batch],
+  repeats: [Filtered; max_batch] = [0; max_batch],
   drives: [Drive; max_batch] = [0; max_batch],
   picked: [HeadSignal; max_batch] = [0; max_batch],
 }
@@ -49,6 +51,7 @@ pub fn Batch.run(
   edit motor: Motor,
   edit tape: Tape,
   edit mixer: Mixer,
+  edit cuts: Cuts,
   edit audio: [Sample],
 ) {
   require 1 <= audio.size <= @limit
@@ -61,17 +64,18 @@ pub fn Batch.run(
     heads: old @distances,
     motor: old motor,
     mixer: old mixer,
+    cuts: (old cuts).ideal(),
     strip: old tape.strip,
   }
 
   claim every i, input in old audio { audio[i] == start.after(old audio, i).output(input) }
   claim identical(
-    Model { heads: @distances, motor, mixer, strip: tape.strip },
+    Model { heads: @distances, motor, mixer, cuts: cuts.ideal(), strip: tape.strip },
     start.after(old audio, audio.size),
   )
   claim tape.is_ready() and tape.transport.length == old tape.transport.length
 
-  spec model = Model { heads: @distances, motor, mixer, strip: tape.strip }
+  spec model = Model { heads: @distances, motor, mixer, cuts: cuts.ideal(), strip: tape.strip }
   size = audio.size
   tape.roll(edit motor, edit @motions[..size], mixer.sound_on_sound)
   prove identical(tape.strip, model.advanced().strip) by { unfold model.advanced() }
@@ -100,6 +104,8 @@ pub fn Batch.run(
     if not channel.is_off() { @play(tape, @distances[head], channel, size) }
   }
 
+  @amplify(mixer.feedback, size)
+  cuts.shape(edit @repeats[..size])
   @mix(mixer, edit audio)
   prove every i in 0..size {
     audio[i] == model.after(old audio, i).output((old audio)[i])
@@ -143,23 +149,32 @@ simd fn Batch.play(edit self, tape: Tape, distance: Cells, channel: Channel, siz
   }
 }
 
-simd fn Batch.mix(edit self, mixer: Mixer, edit audio: [Sample]) {
-  require audio.size <= max_batch
+// Works out the echoes and the repeats from what the heads played.
+simd fn Batch.amplify(edit self, feedback: Fader, size: BatchSize) {
   claim never panics
-  claim every i, input in old audio {
+  claim every i in 0..size {
     pickup = circuit.pickup_level(@motions[i].speed)
-    repeat = repeat_of(mixer, i, amplified(@returns[i], pickup), @feeds[i])
-    audio[i] == output_of(mixer, i, input, amplified((old @echoes)[i], pickup))
-      and @drives[i] == drive_of(mixer, i, input, repeat)
+    @echoes[i] == amplified((old @echoes)[i], pickup)
+      and @repeats[i] == repeat_of(feedback, i, amplified(@returns[i], pickup), @feeds[i])
+      and Int(@repeats[i]).abs() <= max_repeat
   }
 
-  for i in 0..audio.size {
+  for i in 0..size {
     pickup = circuit.pickup_level(@motions[i].speed)
     @echoes[i] = scaled(@echoes[i], pickup)
 
     // The heads share the feedback, so that bringing in another one can't start a runaway.
-    loop_gain = i32(u32(mixer.feedback.at(i)) * unity / u32(max(@feeds[i], unity)))
+    loop_gain = i32(u32(feedback.at(i)) * unity / u32(max(@feeds[i], unity)))
     @repeats[i] = scaled(scaled(@returns[i], pickup), loop_gain)
+  }
+}
+
+simd fn Batch.mix(edit self, mixer: Mixer, edit audio: [Sample]) {
+  require audio.size <= max_batch
+  claim never panics
+  claim every i, input in old audio {
+    audio[i] == output_of(mixer, i, input, @echoes[i])
+      and @drives[i] == drive_of(mixer, i, input, @repeats[i])
   }
 
   for i in 0..audio.size {

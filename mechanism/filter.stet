@@ -1,5 +1,6 @@
 // A one-pole filter, which cuts the bass or the treble by 6 dB an octave beyond its corner.
 import math { pi }
+import ../model/cuts { IdealFilter }
 import ./units { Level, unity }
 
 pub type Band = bass | treble
@@ -10,7 +11,7 @@ const highest_corner = 8192
 pub type Corner = Int where lowest_corner <= it <= highest_corner
 
 // What the heads feed back is at most twice a Signal. A bass cut can double that at a sharp edge.
-const max_repeat = 1 << 29
+pub const max_repeat = 1 << 29
 pub type Repeat = i32 where -max_repeat <= it <= max_repeat
 pub type Filtered = i32 where -2 * max_repeat <= it <= 2 * max_repeat
 
@@ -66,6 +67,11 @@ pub fn Filter.new(corner: Corner?) -> Filter { Filter { corner, average: 0 } }
 // Filters one sample. The output rounds toward zero, so that repeats fade to silence, and the
 // average rounds toward the input, so that it gets there exactly.
 pub inline fn Filter.run(edit self, band: Band, signal: Repeat) -> Filtered {
+  claim never panics
+  claim result == (old self).ideal().output(band, signal)
+  claim @ideal() == (old self).ideal().next(band, signal)
+  claim if band == :treble { Int(result).abs() <= max_repeat }
+
   corner = @corner else return signal
   Tuning { pole, gain } = tuning(band, corner)
   input = Int(signal) * fine_steps
@@ -73,3 +79,15 @@ pub inline fn Filter.run(edit self, band: Band, signal: Repeat) -> Filtered {
   @average = input - gap * pole / unity
   i32(if band == :treble { @average / fine_steps } else { gap * gain / unity / fine_steps })
 }
+
+// Returns the filter that takes over from this one. A tone above the corner is in the average in
+// proportion to the corner, so a lower one starts with that much less.
+pub fn Filter.retuned(self, corner: Corner?) -> Filter {
+  claim result.ideal() == @ideal().retuned(corner)
+
+  from = @corner else return Filter(corner)
+  to = corner else return Filter(none)
+  Filter { corner, average: @average * min(from, to) / from }
+}
+
+pub spec fn Filter.ideal(self) -> IdealFilter { IdealFilter { corner: @corner, average: @average } }

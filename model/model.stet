@@ -5,10 +5,16 @@ import ../mechanism/circuit { Drive, pickup_level, saturated }
 import ../mechanism/mixer { Mixer }
 import ../mechanism/motor { Motor }
 import ../mechanism/units { Cells, Sample, steps_per_cell, unity }
+import ./cuts { IdealCuts }
 import ./strip { Strip, amplified, limited }
 
-pub spec data Model { heads: List<Cells>, motor: Motor, mixer: Mixer, strip: Strip }
-  where heads.size == mixer.heads.size
+pub spec data Model {
+  heads: List<Cells>,
+  motor: Motor,
+  mixer: Mixer,
+  cuts: IdealCuts,
+  strip: Strip,
+} where heads.size == mixer.heads.size
 
 // The machine one sample later.
 pub spec fn Model.next(self, input: Sample) -> Model { @advanced().recorded(input) }
@@ -29,17 +35,17 @@ pub spec fn Model.advanced(self) -> Model {
   Model { ..self, motor, mixer, strip: @strip.moved(motor.speed, mixer.sound_on_sound.gain) }
 }
 
-// Then the input and the feedback are recorded.
+// Then the input is recorded, with what the cuts leave of the feedback.
 pub spec fn Model.recorded(self, input: Sample) -> Model {
   opaque
 
-  Model { ..self, strip: @strip.recorded(@drive(input), @motor.speed) }
+  Model { ..self, cuts: @cuts.next(@repeat()), strip: @strip.recorded(@drive(input), @motor.speed) }
 }
 
 pub spec fn Model.drive(self, input: Sample) -> Drive {
   opaque
 
-  signal = amplified(input, @mixer.send.gain) + @repeat()
+  signal = amplified(input, @mixer.send.gain) + @cuts.output(@repeat())
 
   // The amplifier is flat beyond this.
   saturated(i32(signal.clamp(-32_768, 32_768)))

@@ -4,6 +4,7 @@ import ../mechanism/mixer { Mixer }
 import ../mechanism/motor { Inertia, Motor }
 import ../mechanism/units { Sample, full_speed }
 import ../tapeecho { Knob, Movement }
+import ./cuts { IdealCuts, cut_at }
 import ./model { Model }
 import ./strip { blank_strip }
 
@@ -46,19 +47,21 @@ pub spec fn all_turned(model: Model, knobs: [Knob]) -> Model {
 pub spec fn turned(model: Model, knob: Knob) -> Model {
   opaque
 
-  var motor = model.motor, mixer = model.mixer
+  var motor = model.motor, mixer = model.mixer, cuts = model.cuts
   match knob {
     :speed(speed) => motor.target = speed
     :head(head, level) => if head < mixer.heads.size { mixer.heads[head].level.target = i32(level) }
     :feed(head, feed) => if head < mixer.heads.size { mixer.heads[head].feed_knob = feed }
     :feedback(gain) => mixer.feedback.target = i32(gain)
+    :bass_cut(corner) => cuts.bass.knob = corner
+    :treble_cut(corner) => cuts.treble.knob = corner
     :sound_on_sound(level) => mixer.sound_on_sound.target = i32(level)
     :send(gain) => mixer.send.target = i32(gain)
     :dry(gain) => mixer.dry.target = i32(gain)
     :echo(gain) => mixer.echo.target = i32(gain)
   }
 
-  Model { ..model, motor, mixer }
+  Model { ..model, motor, mixer, cuts }
 }
 
 // A machine with a blank tape, whose knobs haven't been touched.
@@ -67,15 +70,17 @@ pub spec fn untouched(layout: Layout, inertia: Inertia) -> Model {
     heads: layout.heads,
     motor: Motor(full_speed, inertia),
     mixer: Mixer(layout.heads.size),
+    cuts: IdealCuts { treble: cut_at(none), bass: cut_at(none) },
     strip: blank_strip(layout),
   }
 }
 
-// The machine with its motor and its faders where their knobs are.
+// The machine with its motor, its faders and its cuts where their knobs are.
 pub spec fn settled(model: Model) -> Model {
   Model {
     ..model,
     motor: Motor(model.motor.target, model.motor.inertia),
     mixer: model.mixer.later(1024),
+    cuts: IdealCuts { treble: cut_at(model.cuts.treble.knob), bass: cut_at(model.cuts.bass.knob) },
   }
 }

@@ -56,6 +56,51 @@ fn after_wear(layout: Layout, cell: Int, signal: Int) -> Int {
   signal * (level * (one - depth) / one) / one + Int(splice.thump) * depth / one
 }
 
+// A corner of 0 is off. The average is in 65,536ths.
+data Filter { corner: Int = 0, average: Int = 0 }
+
+fn whole(exact: F64) -> Int { exact.floor().to_int() else panic("it's finite") }
+
+fn Filter.treble(edit self, signal: Int) -> Int {
+  // The smaller root of p² - 2 (2 - cos ω) p + 1, which halves the power at ω.
+  middle = 2.0 - (pi * F64(@corner) / 16_384.0).cos()
+  pole = whole(32_768.0 * (middle - (middle * middle - 1.0).sqrt()) + 0.5)
+  @average = 65_536 * signal + (@average - 65_536 * signal) * pole / one
+  @average / 65_536
+}
+
+fn Filter.bass(edit self, signal: Int) -> Int {
+  angle = pi * F64(@corner) / 16_384.0
+  pole = whole(32_768.0 / angle.exp() + 0.5)
+  gain = whole(F64(one + pole) * (angle / 2.0).tanh() / angle)
+  gap = 65_536 * signal - @average
+  @average += gap - gap * pole / one
+  gap * gain / (65_536 * one)
+}
+
+// It keeps every filter that it has had, and the age of the last in samples.
+data Cut { is_bass: Bool, knob: Int = 0, filters: List<Filter> = [Filter {}], age: Int = 512 }
+
+fn Cut.tick(edit self, signal: Int) -> Int {
+  last = @filters[@filters.size - 1]
+  if @age >= 512 and last.corner != @knob {
+    average = if @knob < last.corner { last.average * @knob / last.corner } else { last.average }
+    @filters.push(Filter { corner: @knob, average })
+    @age = 0
+  }
+
+  @age += 1
+  newest = @through(@filters.size - 1, signal)
+  if @age >= 512 { return newest }
+  (newest * @age + @through(@filters.size - 2, signal) * (512 - @age)) / 512
+}
+
+fn Cut.through(edit self, index: Int, signal: Int) -> Int {
+  edit filter = @filters[index]
+  if filter.corner == 0 { return signal }
+  if @is_bass { filter.bass(signal) } else { filter.treble(signal) }
+}
+
 // These are indexes into a model's levels.
 const feedback = 0
 const sound_on_sound = 1
@@ -74,6 +119,8 @@ data Model {
   level_knobs: List<Int>,
   feeds: List<Int>,
   feed_knobs: List<Feed>,
+  bass: Cut = Cut { is_bass: true },
+  treble: Cut = Cut { is_bass: false },
   position: Int = 0,
   total_recorded: Int = 0,
   history: List<(Int, Int)> = [],
@@ -92,6 +139,8 @@ fn Model.turn(edit self, knob: Knob) {
     :head(head, to) => @level_knobs[first_head + head] = to
     :feed(head, to) => @feed_knobs[head] = to
     :feedback(to) => @level_knobs[feedback] = to
+    :bass_cut(to) => @bass.knob = to else 0
+    :treble_cut(to) => @treble.knob = to else 0
     :sound_on_sound(to) => @level_knobs[sound_on_sound] = to
     :send(to) => @level_knobs[send] = to
     :dry(to) => @level_knobs[dry] = to
@@ -141,8 +190,9 @@ fn Model.tick(edit self, input: Int) -> Int {
   heard = heard * min(@speed / 8, one) / one
   fed = fed * min(@speed / 8, one) / one
   share = @levels[feedback] * one / max(@feeds.sum(), one)
+  repeat = @bass.tick(@treble.tick(fed * share / one))
   before = @total_recorded.floor_div(cell_steps)
-  @total_recorded += amplified(@through(send, input) + fed * share / one) * @speed
+  @total_recorded += amplified(@through(send, input) + repeat) * @speed
   @history.push((@position, @total_recorded.floor_div(cell_steps) - before))
   (@through(dry, input) + @through(echo, heard)).clamp(-32_768, 32_767)
 }

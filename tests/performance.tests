@@ -1,6 +1,6 @@
 // Generated performances: loud noise, with a machine's knobs turned over it.
 import random
-import tapeecho { Knob, Movement, Sample, full_speed, unity }
+import tapeecho { Corner, Knob, Movement, Sample, full_speed, unity }
 
 // The first head's distance. It sets the size of a batch, from one sample to the most there can be.
 pub type Nearest = Int where 32 <= it <= 100
@@ -38,11 +38,17 @@ pub fn Performance.shaped(self, seed: u32, head_count: Size = 3) -> Performance 
 }
 
 fn any_shaping_knob(edit rng: random.Rng, head_count: Size) -> Knob {
-  match rng.below(4) {
+  match rng.below(6) {
     0 => :feedback(any_setting(edit rng, 2 * unity))
     1 => :feed(rng.below(head_count), :follow)
+    2 => :bass_cut(any_corner(edit rng))
+    3 => :treble_cut(any_corner(edit rng))
     else => :feed(rng.below(head_count), :level(any_setting(edit rng, unity)))
   }
+}
+
+fn any_corner(edit rng: random.Rng) -> Corner? {
+  if rng.below(3) == 0 { none } else { 8 + any_setting(edit rng, 8184) }
 }
 
 fn any_knob(edit rng: random.Rng, head_count: Size) -> Knob {

@@ -86,8 +86,8 @@ spec fn output_of(mixer: Mixer, i: InBatch, input: Sample, echo: Int) -> Sample 
   limited(amplified(input, mixer.dry.at(i)) + amplified(echo, mixer.echo.at(i)))
 }
 
-spec fn repeat_of(mixer: Mixer, i: InBatch, returned: Int, total_feed: Int) -> Int {
-  amplified(returned, mixer.feedback.at(i) * unity / max(total_feed, unity))
+spec fn repeat_of(feedback: Fader, i: InBatch, returned: Int, total_feed: Int) -> Int {
+  amplified(returned, feedback.at(i) * unity / max(total_feed, unity))
 }
 
 spec fn drive_of(mixer: Mixer, i: InBatch, input: Sample, repeat: Int) -> Drive {
@@ -103,8 +103,9 @@ proof fn mixes_as_model(start: Model, audio: [Sample], i: InBatch) {
   spec echo = amplified(now.total_sound(start.heads.size), pickup)
   spec returned = amplified(now.total_return(start.heads.size), pickup)
   claim start.after(audio, i).output(audio[i]) == output_of(start.mixer, i, audio[i], echo)
-  claim now.repeat() == repeat_of(start.mixer, i, returned, now.total_feed(start.heads.size))
-  claim now.drive(audio[i]) == drive_of(start.mixer, i, audio[i], now.repeat())
+  claim now.repeat()
+    == repeat_of(start.mixer.feedback, i, returned, now.total_feed(start.heads.size))
+  claim now.drive(audio[i]) == drive_of(start.mixer, i, audio[i], now.cuts.output(now.repeat()))
 
   moves_without_audio(start, audio, i)
 }
