@@ -1,6 +1,6 @@
 // Times the machine on ten minutes of noise at 48 kHz.
 import random
-import tapeecho { Cells, Layout, Machine, Movement, full_speed, unity }
+import tapeecho { Cells, Knob, Layout, Machine, Movement, full_speed, unity }
 
 const sample_rate = 48_000
 const seconds = 600
@@ -10,8 +10,8 @@ fn evenly_spaced(head_count: Size) -> Layout {
 }
 
 // The knobs never rest, so the motor and the faders are always at work.
-fn time_blocks(head_count: Size, block_size: Size) {
-  var machine = Machine(evenly_spaced(head_count), sample_rate / 4), rng = random.new(1)
+fn time_blocks(head_count: Size, block_size: Size, knobs: [Knob] = []) {
+  var machine = Machine(evenly_spaced(head_count), sample_rate / 4, knobs), rng = random.new(1)
   noise = List.filled_by(block_size, _ => i16(rng.below(65_536) - 32_768))
   var block = copy noise, checksum = 0
   start = Clock.monotonic()
@@ -36,4 +36,8 @@ fn main() {
   for (head_count, block_size) in [(1, 256), (4, 256), (16, 256), (4, 1), (4, 48_000)] {
     time_blocks(head_count, block_size)
   }
+
+  Console.print("With both cuts on, and a feed for each head:")
+  feeds = List.filled_by(4, head => Knob.feed(head, :level(unity / 2)))
+  time_blocks(4, 256, feeds + [:bass_cut(128), :treble_cut(2048)])
 }

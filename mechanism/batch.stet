@@ -25,6 +25,7 @@ pub type Batch {
   echoes: [Signal; max_batch] = [0; max_batch],
   returns: [Signal; max_batch] = [0; max_batch],
   feeds: [i32; max_batch] = [0; max_batch],
+  pickups: [NarrowGain; max_batch] = [0; max_batch],
   repeats: [Filtered; max_batch] = [0; max_batch],
   drives: [Drive; max_batch] = [0; max_batch],
   picked: [HeadSignal; max_batch] = [0; max_batch],
@@ -142,10 +143,21 @@ simd fn Batch.play(edit self, tape: Tape, distance: Cells, channel: Channel, siz
   }
 
   for i in 0..size { @picked[i] = tape.play(@motions[i], distance) }
-  for i in 0..size {
-    @echoes[i] += scaled(@picked[i], channel.level.at(i))
-    @returns[i] += scaled(@picked[i], channel.feed_at(i))
-    @feeds[i] += channel.feed_at(i)
+
+  // A feed usually follows its level, and then the head only has to be scaled once.
+  if channel.is_following() {
+    for i in 0..size {
+      heard = scaled(@picked[i], channel.level.at(i))
+      @echoes[i] += heard
+      @returns[i] += heard
+      @feeds[i] += channel.level.at(i)
+    }
+  } else {
+    for i in 0..size {
+      @echoes[i] += scaled(@picked[i], channel.level.at(i))
+      @returns[i] += scaled(@picked[i], channel.feed_at(i))
+      @feeds[i] += channel.feed_at(i)
+    }
   }
 }
 
@@ -159,13 +171,14 @@ simd fn Batch.amplify(edit self, feedback: Fader, size: BatchSize) {
       and Int(@repeats[i]).abs() <= max_repeat
   }
 
+  // Reading the motions would keep the main loop from being vectorized.
+  for i in 0..size { @pickups[i] = circuit.pickup_level(@motions[i].speed) }
   for i in 0..size {
-    pickup = circuit.pickup_level(@motions[i].speed)
-    @echoes[i] = scaled(@echoes[i], pickup)
+    @echoes[i] = scaled(@echoes[i], @pickups[i])
 
     // The heads share the feedback, so that bringing in another one can't start a runaway.
     loop_gain = i32(u32(feedback.at(i)) * unity / u32(max(@feeds[i], unity)))
-    @repeats[i] = scaled(scaled(@returns[i], pickup), loop_gain)
+    @repeats[i] = scaled(scaled(@returns[i], @pickups[i]), loop_gain)
   }
 }
 

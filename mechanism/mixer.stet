@@ -37,13 +37,16 @@ inline fn Channel.feed_after(self, samples: u16) -> NarrowGain {
   glided(@feed, goal, samples)
 }
 
+// Whether its feed has caught up with its level, and will stay with it.
+pub fn Channel.is_following(self) -> Bool { @feed_knob is :follow and @feed == @level.gain }
+
 // Whether it's neither heard nor fed back, and will stay that way.
 pub fn Channel.is_off(self) -> Bool {
   @level.is_off() and @feed == 0 and @feed_knob is :follow | :level(0)
 }
 
 fn Channel.glide(edit self, samples: u16) {
-  @feed = @feed_after(samples)
+  @feed = if @is_following() { @level.after(samples) } else { @feed_after(samples) }
   @level.glide(samples)
 }
 
@@ -61,7 +64,7 @@ pub fn Mixer.new(head_count: Size) -> Mixer {
   Mixer { heads: List.filled(head_count, channel) }
 }
 
-pub fn Mixer.glide(edit self, samples: u16) {
+pub inline fn Mixer.glide(edit self, samples: u16) {
   claim self == (old self).later(samples)
 
   for edit head in @heads { head.glide(samples) }
