@@ -1,0 +1,84 @@
+// No setting of the feeds and cuts starts a runaway.
+import random
+import tapeecho { Corner, Knob, Layout, Machine, full_speed, unity }
+import ./signals { burst, peak, played, silence }
+
+// This is 99.8% of unity.
+const most_feedback = 32_702
+
+test "a burst fades to exact silence with the cuts at the ends of their range" {
+  set_time_limit(120s)
+  cuts: List<Knob> = each(
+    [:bass_cut(8), :treble_cut(8192)],
+    [:bass_cut(8)],
+    [:bass_cut(8192)],
+    [:treble_cut(8)],
+    [:treble_cut(8192)],
+  )
+
+  var machine = Machine(Layout(100, [40]), 1, cuts + [:dry(0), :feedback(most_feedback)])
+  expect peak(played(edit machine, burst(480_000))[432_000..]) == 0
+}
+
+// Each octave is as likely as the others.
+fn any_cut(edit rng: random.Rng) -> Corner? {
+  octave = 8 << rng.below(10)
+  if rng.below(3) == 0 { none } else { octave + rng.below(octave + 1) }
+}
+
+// Plays silence until the tape has been silent for a long while, and fails if it never is.
+fn expect_to_fade(edit machine: Machine, within: Size) {
+  for _ in 0..within / 4000 {
+    if peak(played(edit machine, silence(4000))) == 0 {
+      expect peak(played(edit machine, silence(8000))) == 0
+      return
+    }
+  }
+
+  expect peak(played(edit machine, silence(4000))) == 0
+}
+
+// Rounding is what could keep a repeat alive, so the noise is quiet, and has an offset.
+test "a faint noise fades too, with any feeds and cuts at any steady speed" (seed: u32) {
+  set_time_limit(120s)
+  var rng = random.new(seed)
+  speed = if rng.below(3) == 0 {
+    full_speed
+  } else {
+    full_speed / 64 + rng.below(full_speed * 63 / 64)
+  }
+
+  knobs: List<Knob> = [
+    :speed(speed),
+    :feedback(most_feedback),
+    :bass_cut(any_cut(edit rng)),
+    :treble_cut(any_cut(edit rng)),
+    :feed(0, :level(rng.below(2) * rng.below(unity))),
+    :feed(1, :level(unity)),
+  ]
+
+  var machine = Machine(Layout(100, [32, 41]), 1, knobs)
+  offset = rng.below(21)
+  _ = played(edit machine, List.filled_by(500, _ => i16(rng.below(21) - offset)))
+  expect_to_fade(edit machine, within: 400_000)
+}
+
+// A treble cut passes an offset whole, and the lowest makes each of its trips 17 times as long.
+test "so does a tape that's full to the amplifier's ceiling" {
+  set_time_limit(120s)
+  cut = each(Knob.treble_cut(8), Knob.treble_cut(8192), Knob.bass_cut(8))
+  var machine = Machine(Layout(100, [40]), 1, [:feedback(most_feedback), cut])
+  _ = played(edit machine, List.filled(2000, i16(-32_768)))
+  expect_to_fade(edit machine, within: 2_000_000)
+}
+
+test "the most heads that a machine can have, all fed back unheard, don't overflow the cuts" {
+  set_time_limit(120s)
+  layout = Layout(2200, List.filled_by(2048, i => tapeecho.Cells(100 + i)))
+  feeds = List.filled_by(2048, head => Knob.feed(head, :level(unity)))
+  unheard = List.filled_by(2047, i => Knob.head(i + 1, 0))
+  knobs: List<Knob> = [:feedback(2 * unity), :dry(0), :treble_cut(8192), :bass_cut(8)]
+  var machine = Machine(layout, 1, feeds + unheard + knobs)
+  output = played(edit machine, List.filled(3000, i16(-32_768)))
+  expect output[200..].all(sample => -24_576 <= sample <= -16_384)
+}
