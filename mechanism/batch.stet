@@ -75,6 +75,7 @@ pub fn Batch.run(
     start.after(old audio, audio.size),
   )
   claim tape.is_ready() and tape.transport.length == old tape.transport.length
+  claim mixer.boosts_no_head()
 
   spec model = Model { heads: @distances, motor, mixer, cuts: cuts.ideal(), strip: tape.strip }
   size = audio.size
@@ -106,7 +107,18 @@ pub fn Batch.run(
   }
 
   @amplify(mixer.feedback, size)
+  spec unshaped = @repeats[..size]
+  prove every i in 0..size {
+    @echoes[i] == during(model, audio, i).echo() and unshaped[i] == during(model, audio, i).repeat()
+  } by {
+    amplifies_as_model(model, audio, i)
+  }
+
   cuts.shape(edit @repeats[..size])
+  prove every i in 0..=size { model.cuts.after(unshaped, i) == model.after(audio, i).cuts } by {
+    shapes_as_model(model, audio, unshaped, i)
+  }
+
   @mix(mixer, edit audio)
   prove every i in 0..size {
     audio[i] == model.after(old audio, i).output((old audio)[i])

@@ -1,5 +1,5 @@
 // The bass cut and the treble cut, which shape what's fed back.
-import ../model/cuts { IdealCut, IdealCuts }
+import ../model/cuts { IdealCut, IdealCuts, off_cuts_rest }
 import ./filter { Band, Corner, Filter, Filtered, Repeat, max_repeat }
 
 // A turn may have to wait for one fade, and then make its own, and it has 1,024 samples for both.
@@ -59,9 +59,30 @@ pub fn Cuts.new(treble: Corner?, bass: Corner?) -> Cuts {
 // Replaces a batch of what the heads feed back with what the cuts leave of it.
 pub fn Cuts.shape(edit self, edit repeats: [Filtered]) {
   proved require every repeat in repeats { Int(repeat).abs() <= max_repeat }
+  claim never panics
 
-  if @treble.is_off() and @bass.is_off() { return }
-  for edit repeat in repeats { repeat = @bass.run(:bass, @treble.run(:treble, repeat)) }
+  spec start = (old self).ideal()
+  claim every i, repeat in old repeats { repeats[i] == start.after(old repeats, i).output(repeat) }
+  claim @ideal() == start.after(old repeats, repeats.size)
+
+  if @treble.is_off() and @bass.is_off() {
+    prove every i in 0..=repeats.size { @ideal().after(repeats, i) == @ideal() } by {
+      off_cuts_rest(@ideal(), repeats, i)
+    }
+
+    return
+  }
+
+  for i in 0..repeats.size {
+    invariant @ideal() == (old self).ideal().after(old repeats, i)
+    invariant every j in 0..i {
+      repeats[j] == (old self).ideal().after(old repeats, j).output((old repeats)[j])
+    }
+
+    invariant every j in i..repeats.size { repeats[j] == (old repeats)[j] }
+
+    repeats[i] = @bass.run(:bass, @treble.run(:treble, repeats[i]))
+  }
 }
 
 pub spec fn Cuts.ideal(self) -> IdealCuts {

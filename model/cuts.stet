@@ -1,6 +1,6 @@
 // Ideal cuts, which the real ones are proved to match. They're never compiled, and their numbers
 // have no limits.
-import ../mechanism/filter { Band, Corner, tuning }
+import ../mechanism/filter { Band, Corner, Filtered, tuning }
 import ./strip { amplified }
 
 // The average is in 65,536ths.
@@ -71,12 +71,38 @@ pub spec fn IdealCut.next(self, band: Band, signal: Int) -> IdealCut {
 pub spec data IdealCuts { treble: IdealCut, bass: IdealCut }
 
 pub spec fn IdealCuts.output(self, repeat: Int) -> Int {
+  opaque
+
   @bass.output(:bass, @treble.output(:treble, repeat))
 }
 
 pub spec fn IdealCuts.next(self, repeat: Int) -> IdealCuts {
+  opaque
+
   IdealCuts {
     treble: @treble.next(:treble, repeat),
     bass: @bass.next(:bass, @treble.output(:treble, repeat)),
   }
+}
+
+// The cuts once the first few of these have been through them.
+pub spec fn IdealCuts.after(self, repeats: [Filtered], count: Int) -> IdealCuts {
+  if 0 < count <= repeats.size { @after(repeats, count - 1).next(repeats[count - 1]) } else { self }
+}
+
+// Whether a cut is off, and has finished fading out.
+pub spec fn IdealCut.is_off(self) -> Bool {
+  @knob is none and @filter.corner is none and @fade_left == 0
+}
+
+pub proof fn an_off_cut_changes_nothing(cut: IdealCut, band: Band, signal: Int) {
+  require cut.is_off()
+  claim cut.output(band, signal) == signal and cut.next(band, signal) == cut
+}
+
+pub proof fn off_cuts_rest(cuts: IdealCuts, repeats: [Filtered], count: Int) {
+  require cuts.treble.is_off(), cuts.bass.is_off(), 0 <= count
+  claim cuts.after(repeats, count) == cuts
+
+  if count > 0 { off_cuts_rest(cuts, repeats, count - 1) }
 }

@@ -53,6 +53,8 @@ pub spec fn Model.drive(self, input: Sample) -> Drive {
 
 // What the heads feed back. Feeds that add up to more than unity share the feedback.
 pub spec fn Model.repeat(self) -> Int {
+  opaque
+
   loop_gain = @mixer.feedback.gain * unity / max(@total_feed(@heads.size), unity)
   amplified(amplified(@total_return(@heads.size), pickup_level(@motor.speed)), loop_gain)
 }

@@ -95,17 +95,38 @@ spec fn drive_of(mixer: Mixer, i: InBatch, input: Sample, repeat: Int) -> Drive 
   circuit.saturated(i32(signal.clamp(-32_768, 32_768)))
 }
 
-proof fn mixes_as_model(start: Model, audio: [Sample], i: InBatch) {
+proof fn amplifies_as_model(start: Model, audio: [Sample], i: InBatch) {
   require i < audio.size
 
   spec now = during(start, audio, i)
   spec pickup = circuit.pickup_level(start.motor.after(i + 1).speed)
-  spec echo = amplified(now.total_sound(start.heads.size), pickup)
   spec returned = amplified(now.total_return(start.heads.size), pickup)
-  claim start.after(audio, i).output(audio[i]) == output_of(start.mixer, i, audio[i], echo)
+  claim now.echo() == amplified(now.total_sound(start.heads.size), pickup)
   claim now.repeat()
     == repeat_of(start.mixer.feedback, i, returned, now.total_feed(start.heads.size))
-  claim now.drive(audio[i]) == drive_of(start.mixer, i, audio[i], now.cuts.output(now.repeat()))
+
+  moves_without_audio(start, audio, i)
+}
+
+proof fn shapes_as_model(start: Model, audio: [Sample], repeats: [Filtered], count: Int) {
+  require 0 <= count <= audio.size, count <= repeats.size
+  require every i in 0..count { repeats[i] == during(start, audio, i).repeat() }
+  claim start.cuts.after(repeats, count) == start.after(audio, count).cuts
+
+  if count > 0 {
+    shapes_as_model(start, audio, repeats, count - 1)
+    unfold during(start, audio, count - 1).recorded(audio[count - 1])
+    unfold start.after(audio, count - 1).advanced()
+  }
+}
+
+proof fn mixes_as_model(start: Model, audio: [Sample], i: InBatch) {
+  require i < audio.size
+
+  spec now = during(start, audio, i)
+  spec repeat = start.after(audio, i).cuts.output(now.repeat())
+  claim start.after(audio, i).output(audio[i]) == output_of(start.mixer, i, audio[i], now.echo())
+  claim now.drive(audio[i]) == drive_of(start.mixer, i, audio[i], repeat)
 
   moves_without_audio(start, audio, i)
 }
