@@ -236,7 +236,8 @@ test "so does a studio's machine, for more than a lap in one block" {
   splice = Splice { center: 30_000, reach: 100, thump: 1500 }
   worn = List.filled_by(6, i => WornPatch { center: 9000 * i, reach: 5000, loss: 4000 * (i + 1) })
   layout = Layout(48_000, [3000, 6000, 9000, 12_000, 33_000, 47_968], splice, worn)
-  expect_as_model(layout, 12_000, Performance(1, 120_000, layout.heads.size))
+  performance = Performance(1, 120_000, layout.heads.size)
+  expect_as_model(layout, 12_000, each(performance, performance.shaped(3, layout.heads.size)))
 }
 
 test "so does a machine with the most heads there can be" {
