@@ -34,12 +34,61 @@ To hear it, `stet build demo/main.stet -o tmp/demo && tmp/demo` writes a tune wi
 | `Layout(length, heads, splice, worn)` | Describes the loop, in cells. The splice and the `WornPatch`es are optional. Heads go in order, 32 cells clear of the record head, and there can be 2,048. |
 | `Machine(layout, inertia, knobs)` | Allocates a blank tape, at 6 bytes a cell. The motor takes `inertia` samples to make 63% of a change. |
 | `machine.process(edit block, movements)` | Processes a block of any size, and turns knobs at exact samples inside it. |
-| `machine.turn(knob)` | Turns `:speed`, `:head`, `:feedback`, `:sound_on_sound`, `:send`, `:dry` or `:echo` between blocks. tapeecho.stet describes each. |
+| `machine.turn(knob)` | Turns `:speed`, `:head`, `:feed`, `:feedback`, `:bass_cut`, `:treble_cut`, `:sound_on_sound`, `:send`, `:dry` or `:echo` between blocks. tapeecho.stet describes each. |
 | `machine.speed()` | Returns the tape's real speed. |
 | `plan_rhythm(layout, beats, speeds)` | Chooses a speed and a head for each beat, and states the errors. It uses an eighth of full speed and up, unless you give a `SpeedRange`. It allocates. |
-| `knobs_for(layout, plan)` | Returns the knobs that play a plan. It allocates. |
+| `knobs_for(layout, plan)` | Returns the knobs that play a plan. They leave the feeds and the cuts alone. It allocates. |
 
-With four heads, blocks of 256 and the knobs always moving, a sample takes 40 to 70 ns on a shared x86-64 core, or about 0.3% of it at 48 kHz. bench/main.stet measures that.
+With four heads, blocks of 256 and the knobs always moving, a sample takes 40 to 70 ns on a shared x86-64 core, or about 0.3% of it at 48 kHz. With both cuts on and a feed for each head, it takes about 25 ns more. bench/main.stet measures that.
+
+## Shaping the repeats
+| Knob | What it does |
+|-|-|
+| `:feed(head, :level(n))` | Sets how much of a head goes back to the record head, from 0 to `unity`, however much of it is heard. Feeds that add up to more than `unity` share the feedback. |
+| `:feed(head, :follow)` | Keeps the feed equal to the head's level, as it is at first. |
+| `:bass_cut(corner)`, `:treble_cut(corner)` | Thins or darkens what's fed back, once on each trip, by 3 dB at the corner and 6 dB an octave beyond it. A corner is from 8 to 8,192, in 32,768ths of the sample rate, or `none` for off. |
+
+When every head feeds back, a rhythm fills in with echoes on other beats. Here only the last head does, so the two beats repeat cleanly, and the treble cut darkens them as they go.
+
+```stet
+import studio/tapeecho { Layout, Machine, unity }
+
+fn main() {
+  layout = Layout(48_000, [3000, 6000, 9000, 12_000])
+  plan = tapeecho.plan_rhythm(layout, [18_000, 24_000])
+
+  // Every beat is heard, but only the last is fed back. At 48 kHz, a corner of 2,048 is 3 kHz.
+  var knobs = tapeecho.knobs_for(layout, plan) + [:feedback(unity * 9 / 10), :treble_cut(2048)]
+  for tap in plan.taps[..plan.taps.size - 1] { knobs.push(:feed(tap.head, :level(0))) }
+  var machine = Machine(layout, inertia: 12_000, knobs: knobs)
+
+  // Play a short beep at 6 kHz, and list all that's heard, a sixteenth note at a time.
+  var audio = List.filled(78_000, i16(0))
+  cycle: [i16; 8] = [0, 5657, 8000, 5657, 0, -5657, -8000, -5657]
+  for t in 0..480 { audio[t] = cycle[t % 8] }
+  machine.process(edit audio)
+  for at in 0..audio.size by 6000 {
+    height = audio[at + 200..at + 280].max() else 0
+    if height > 0 { Console.print("{at}: {height}") }
+  }
+}
+```
+```text
+0: 8000
+18000: 7999
+24000: 7999
+42000: 3267
+48000: 3267
+66000: 1331
+72000: 1331
+```
+The feedback alone would take a tenth off each repeat. The beep loses more, since it's an octave above the corner.
+
+## Watch out for
+- **A light motor clicks.** A jump from full speed to a quarter records a click of 32% of the signal at an inertia of 1, 5% at 10 and 0.5% at 100. At 1, repeated jumps can make 95% feedback run away. Use 128 or more if the speed will be played.
+- **A very slow plan may not be heard.** The heads fade out below a 64th of full speed. If your `SpeedRange` goes lower, a plan's echoes can be quiet or silent, or peak more than a sample off, and the plan doesn't say so.
+- **Sound on sound builds up with feedback.** The two add, so with each at 60%, a quiet sound grows until the tape clips.
+- **Repeats are only sure to fade at up to 99.8% feedback.** Above that, some pitches can grow slowly.
 
 ## What's proved
 These hold for any layout, audio and knob movements.
@@ -47,7 +96,7 @@ These hold for any layout, audio and knob movements.
 **Processing**
 - Block sizes never change an output sample, or what the machine does next (proved.stet).
 - The output is exactly that of an ideal machine, in model/, which takes one sample at a time and has an endless tape and numbers of any size. So nothing wraps.
-- `Machine`, `process` and `turn` never panic, given the memory for the tape. The proof rests on a limit for each weight of the resampling kernel, which is checked as the package is built.
+- `Machine`, `process` and `turn` never panic, given the memory for the tape. The proof rests on a limit for each weight of the resampling kernel and for each cut's tuning, which is checked as the package is built.
 - `process` and `turn` never allocate or free, and `process` always ends. It refuses movements exactly when one is out of order, outside the block or for a missing head, and then changes nothing.
 - The record amplifier is clean up to half of full scale, and never puts out more than three quarters.
 
@@ -58,6 +107,13 @@ These hold for any layout, audio and knob movements.
 - Running the tape doesn't change it. Until something is recorded, a head plays just the same thump on each lap, with any sound on sound.
 - Every worn patch and the splice mark their own cells of the loop, on each lap, and no others. With no sound on sound, a cell holds what was recorded on it, as far as its flaws allow, until it has passed every head.
 
+**The feedback section** (model/feedback.stet)
+- If no feed or cut is ever touched, what's fed back is exactly the echo that's heard, with the feedback shared by the heads' levels.
+- However the feeds are set, all the heads together feed back no more than the feedback times the loudest of them. That's before the cuts.
+- A feed that's left to follow is equal to its head's level from 512 samples on, even if the level keeps moving.
+- From 1,024 samples after a cut was last turned, only its new filter is heard, and a cut that's off changes nothing. At the lowest corners that filter is still settling then, with a time constant of 652 samples at a corner of 8.
+- With nothing coming in, what a cut's filter holds shrinks in every sample, until it's exactly silent. That the whole loop fades is only tested.
+
 **The motor**
 - It never moves away from the knob or past it. If the knob is left alone, it ends at exactly that speed.
 - At an inertia of 128 or more, it makes 63% of any change in `inertia` samples, up or down. That's to the nearest percent, and to within 2 of the 16,777,216 steps of speed. A lighter motor makes at least as much.
@@ -65,15 +121,18 @@ These hold for any layout, audio and knob movements.
 **Plans**
 - A plan from `plan_rhythm` keeps to your speeds, and has the smallest worst error, in whole samples, of any of those speeds and any choice of heads taken in order. A tie goes to the heads that let the tape run fastest, and then to those with the least error in total at the plan's speed.
 - Each delay and error that it states is that of the first sample by which the tape has reached the head, on a machine that's up to speed and is left alone.
-- A machine that's built with `knobs_for` is at the plan's speed, with just the plan's heads on.
+- A machine that's built with `knobs_for` is at the plan's speed, with just the plan's heads heard. Those knobs include no feed or cut.
 - Every rhythm that's in order, and has from one beat to as many as there are heads, gets a plan, without a panic.
 
 ## What's only tested
-The ideal machine shares the real one's kernel, the curves of its amplifier and of the fade at a crawl, and its knobs' first settings. So how it sounds is left to tests.
+The ideal machine shares the real one's kernel, its cuts' tunings, the curves of its amplifier and of the fade at a crawl, and its knobs' first settings. So how it sounds is left to tests.
 - The output is exactly that of a second, plain model that shares no code. That's tried with every knob moving, on small loops and on a studio's loop with six heads, and with the knobs still on 2,048 heads.
 - An echo peaks within a sample of its tape reaching the head, at a steady or a changing speed, and so a plan's errors are the ones that you hear. That's down to a 64th of full speed. The machine above is among those tried, as is one with a dozen heads on three seconds of tape.
 - Pitch bends with speed, and the splice and the patches are heard at the right times and depths.
 - Resampling errors are 55 dB down on tones of up to 0.2 cycles a cell, and aliasing is 60 dB down.
-- Repeats fade to exact silence at up to 99.8% feedback on a steady tape, and at 95% while a motor with an inertia of 128 is shaken. A runaway levels off.
+- Three long performances that don't touch the feeds or the cuts give the samples that they gave before the machine had them.
+- At every corner, a cut's tuning is within 0.3 dB of its curve at the corner, and within 1 dB up to an eighth of the sample rate and 30 dB of loss. Real tones are tried at a few corners.
+- A cut doesn't hold back a repeat's start, or touch the dry signal, a first echo or sound on sound. Turning one makes no click.
+- Repeats fade to exact silence at up to 99.8% feedback on a steady tape, with the cuts at the ends of their range and with generated feeds, cuts and speeds. With the feeds and cuts untouched, they also fade at 95% while a motor with an inertia of 128 is shaken. A runaway levels off.
 - The motor is at exactly its speed within 18 times its inertia.
 - Taking the heads out of order never gives a closer plan.

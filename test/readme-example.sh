@@ -1,5 +1,5 @@
 #!/bin/sh
-# Adds the package to a new project, as a user would, and runs the example in README.md there.
+# Adds the package to a new project, as a user would, and runs the examples in README.md there.
 # The package's own tests can pass though it doesn't compile in anyone else's project.
 set -eu
 
@@ -7,12 +7,19 @@ package=$PWD
 work=$(mktemp -d)
 trap 'rm -rf "$work"' EXIT
 
-# Prints the README's block of code in this language.
-block() { sed -n "/^\`\`\`$1\$/,/^\`\`\`\$/p" "$package/README.md" | grep -v '^```'; }
+# Prints the README's nth block of code in this language.
+block() {
+  awk -v fence="\`\`\`$1" -v n="$2" '
+    $0 == "```" { inside = 0 }
+    inside { print }
+    $0 == fence { inside = ++seen == n }' "$package/README.md"
+}
 
 stet new "$work/user" tool empty
 cd "$work/user"
 stet add "$package" studio/tapeecho
-block stet > src/main.stet
-stet run src/main.stet > "$work/printed"
-block text | diff - "$work/printed"
+for n in 1 2; do
+  block stet $n > src/main.stet
+  stet run src/main.stet > "$work/printed"
+  block text $n | diff - "$work/printed"
+done
