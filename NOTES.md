@@ -1,7 +1,7 @@
 # Notes
 
 ## Open questions
-None.
+- Should rule 7 or rule 8 give way where they clash? With several heads feeding back, at speeds such as 3/4 and 3/8, rounding can keep a small offset going for good, and it could before there were feeds. With heads at 39, 51, 53 and 55 on 300 cells, at 3/4 speed and 99.8% feedback, the output can stay at 270. Rule 8 is kept, so with both cuts off that still happens. It happens with feeds of their own too, since a feed gives the same samples as one that follows an equal level. Either cut stops it, by taking one more unit off each repeat. Doing that with the cuts off would mend it, and change today's repeats by a unit a trip.
 
 ## Rules that must always hold
 1. However I cut my audio into blocks, I get the same samples out.
@@ -10,7 +10,7 @@ None.
 4. My rhythm gets the closest speed and heads that the machine has, which is the least error on the worst beat. Down to a 64th of full speed, the error that I'm told is the error that I hear. Of equally close plans, the one whose heads let the tape run fastest wins, since it sounds brightest. Of those, the one with the least error in total wins, so one hard beat doesn't cost the others their heads.
 5. Processing a block never allocates, and no audio or knob movement crashes it or wraps a sample around.
 6. The motor takes its time, over a small change as much as a large one. It never overshoots, and it ends at exactly the speed that I set.
-7. No setting of the feeds and cuts starts a runaway. On a steady tape with no thump and no sound on sound, at up to 99.8% feedback, the repeats fade to exact silence.
+7. No setting of the feeds and cuts starts a runaway. On a steady tape with no thump and no sound on sound, at up to 99.8% feedback, the repeats fade to exact silence. The one exception is in the open question.
 8. If I never touch the feeds or the cuts, I get exactly the samples that I got before the machine had them.
 
 ## Other rules
@@ -25,6 +25,7 @@ None.
 - When the feeds add up to more than unity, the feedback is divided by that total. Sound on sound adds to the feedback.
 - The bass cut and the treble cut are each off, as they start, or have a corner from 8 to 8,192, in 32,768ths of the sample rate, whatever the tape's speed. They act only on what's fed back, once on each trip, and with both on, both apply.
 - With a corner c, the treble cut multiplies a tone f by 1/√(1 + (f/c)²), and the bass cut by 1/√(1 + (c/f)²). That holds within 0.3 dB at the corner, and within 1 dB for tones up to an eighth of the sample rate that lose less than 30 dB.
+- A cut that's on also takes one unit of 16-bit audio off each repeat, so that rounding can't keep it going.
 - A cut may smear a repeat's tail, but doesn't hold back its start. The cuts come after the feedback knob, so a tail dies away by itself when the feedback is turned down.
 - A cut that's turned fades to its new setting over 512 samples, once any fade that's under way has ended. So it makes no click, and takes full effect within 1,024 samples. From then on, a cut that's off changes nothing.
 - Flaws affect sound as it's recorded, so every head hears the same dropout. The tape doesn't wear any further with use, and the splice's thump is the same on every lap, from the first.

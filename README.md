@@ -89,6 +89,7 @@ The feedback alone would take a tenth off each repeat. The beep loses more, sinc
 - **A very slow plan may not be heard.** The heads fade out below a 64th of full speed. If your `SpeedRange` goes lower, a plan's echoes can be quiet or silent, or peak more than a sample off, and the plan doesn't say so.
 - **Sound on sound builds up with feedback.** The two add, so with each at 60%, a quiet sound grows until the tape clips.
 - **Repeats are only sure to fade at up to 99.8% feedback.** Above that, some pitches can grow slowly.
+- **With both cuts off, a small offset can stay on the tape.** With several heads feeding back, at speeds such as 3/4, rounding can hold the output off zero for good, by up to about 2% of full scale in our trials. Either cut stops that, and `:bass_cut(8)` is too low to hear.
 
 ## What's proved
 These hold for any layout, audio and knob movements.
@@ -133,6 +134,6 @@ The ideal machine shares the real one's kernel, its cuts' tunings, the curves of
 - Three long performances that don't touch the feeds or the cuts give the samples that they gave before the machine had them.
 - At every corner, a cut's tuning is within 0.3 dB of its curve at the corner, and within 1 dB up to an eighth of the sample rate and 30 dB of loss. Real tones are tried at a few corners.
 - A cut doesn't hold back a repeat's start, or touch the dry signal, a first echo or sound on sound. Turning one makes no click.
-- Repeats fade to exact silence at up to 99.8% feedback on a steady tape, with the cuts at the ends of their range and with generated feeds, cuts and speeds. With the feeds and cuts untouched, they also fade at 95% while a motor with an inertia of 128 is shaken. A runaway levels off.
+- Repeats fade to exact silence at up to 99.8% feedback on a steady tape, with the cuts at the ends of their range and with generated feeds, cuts and speeds. The exception is the offset above, with both cuts off. With the feeds and cuts untouched, repeats also fade at 95% while a motor with an inertia of 128 is shaken. A runaway levels off.
 - The motor is at exactly its speed within 18 times its inertia.
 - Taking the heads out of order never gives a closer plan.

@@ -77,7 +77,10 @@ pub inline fn Filter.run(edit self, band: Band, signal: Repeat) -> Filtered {
   input = Int(signal) * fine_steps
   gap = input - @average
   @average = input - gap * pole / unity
-  i32(if band == :treble { @average / fine_steps } else { gap * gain / unity / fine_steps })
+  output = if band == :treble { @average / fine_steps } else { gap * gain / unity / fine_steps }
+
+  // The tape's rounding can add up to a unit on each trip, which would keep a faint repeat going.
+  i32(output - output.sign())
 }
 
 // Returns the filter that takes over from this one. A tone above the corner is in the average in

@@ -57,13 +57,13 @@ test "so do real tones" {
   }
 }
 
-test "a filter answers at once, and ends exactly on a steady input" {
-  (band, height) = (each(Band.all), i32(each(-max_repeat, -1000, 1000, max_repeat)))
+test "a filter answers at once, and its average ends exactly on a steady input" {
+  (band, height) = (each(Band.all), i32(each(-max_repeat, -2000, 2000, max_repeat)))
   var filter = Filter(each(8, 8192))
   expect Int(filter.run(band, height)).sign() == Int(height).sign()
   for steady in [height, -height, 0] {
     for _ in 0..20_000 { _ = filter.run(band, steady) }
-    expect filter.run(band, steady) == if band == :treble { steady } else { 0 }
+    expect filter.run(band, steady) == if band == :treble { steady - steady.sign() } else { 0 }
     expect filter.average == Int(steady) * fine_steps
   }
 }

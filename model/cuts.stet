@@ -14,10 +14,12 @@ pub spec fn IdealFilter.next(self, band: Band, signal: Int) -> IdealFilter {
 
 pub spec fn IdealFilter.output(self, band: Band, signal: Int) -> Int {
   corner = @corner else return signal
-  match band {
+  output = match band {
     :treble => @next(band, signal).average / 65_536
     :bass => amplified(65_536 * signal - @average, tuning(band, corner).gain) / 65_536
   }
+
+  if output > 0 { output - 1 } else if output < 0 { output + 1 } else { 0 }
 }
 
 pub spec fn IdealFilter.retuned(self, corner: Corner?) -> IdealFilter {

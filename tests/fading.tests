@@ -1,6 +1,6 @@
 // No setting of the feeds and cuts starts a runaway.
 import random
-import tapeecho { Corner, Knob, Layout, Machine, full_speed, unity }
+import tapeecho { Cells, Corner, Knob, Layout, Machine, full_speed, unity }
 import ./signals { burst, peak, played, silence }
 
 // This is 99.8% of unity.
@@ -63,7 +63,22 @@ test "a faint noise fades too, with any feeds and cuts at any steady speed" (see
   expect_to_fade(edit machine, within: 400_000)
 }
 
-// A treble cut passes an offset whole, and the lowest makes each of its trips 17 times as long.
+// At these speeds, the tape rounds some offsets up by a part of a step, and with several heads the
+// feedback rounds off less than that.
+test "a cut doesn't let rounding keep an offset going" {
+  (heads, speed, offset): (List<Cells>, Int, i16) = each(
+    ([39, 51, 53, 55], full_speed * 3 / 4, 2),
+    ([36, 41, 51, 58], full_speed * 3 / 8, 3),
+    ([40, 53, 56, 71, 88, 108, 119, 126], full_speed * 3 / 4, -7),
+  )
+
+  cut = each(Knob.treble_cut(8), Knob.treble_cut(8192), Knob.bass_cut(8))
+  var machine = Machine(Layout(300, heads), 1, [:speed(speed), :feedback(most_feedback), cut])
+  _ = played(edit machine, List.filled(4000, offset))
+  expect_to_fade(edit machine, within: 200_000)
+}
+
+// A treble cut passes an offset, and the lowest makes each of its trips 17 times as long.
 test "so does a tape that's full to the amplifier's ceiling" {
   set_time_limit(120s)
   cut = each(Knob.treble_cut(8), Knob.treble_cut(8192), Knob.bass_cut(8))
@@ -74,7 +89,7 @@ test "so does a tape that's full to the amplifier's ceiling" {
 
 test "the most heads that a machine can have, all fed back unheard, don't overflow the cuts" {
   set_time_limit(120s)
-  layout = Layout(2200, List.filled_by(2048, i => tapeecho.Cells(100 + i)))
+  layout = Layout(2200, List.filled_by(2048, i => Cells(100 + i)))
   feeds = List.filled_by(2048, head => Knob.feed(head, :level(unity)))
   unheard = List.filled_by(2047, i => Knob.head(i + 1, 0))
   knobs: List<Knob> = [:feedback(2 * unity), :dry(0), :treble_cut(8192), :bass_cut(8)]

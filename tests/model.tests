@@ -98,7 +98,8 @@ fn Cut.tick(edit self, signal: Int) -> Int {
 fn Cut.through(edit self, index: Int, signal: Int) -> Int {
   edit filter = @filters[index]
   if filter.corner == 0 { return signal }
-  if @is_bass { filter.bass(signal) } else { filter.treble(signal) }
+  filtered = if @is_bass { filter.bass(signal) } else { filter.treble(signal) }
+  filtered - filtered.clamp(-1, 1)
 }
 
 // These are indexes into a model's levels.

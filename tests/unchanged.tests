@@ -29,3 +29,13 @@ test "so does a long loop with flaws" {
   layout = Layout(8000, [300, 600, 900, 1200, 5000], splice, worn)
   expect fingerprint(performed(layout, 3)) == 13_717_985_846_430_066_243
 }
+
+// This is the open question in NOTES.md. The repeats should fade, but mending that would change
+// these samples.
+test "so does an offset that rounding keeps going" {
+  knobs: List<tapeecho.Knob> = [:speed(tapeecho.full_speed * 3 / 4), :feedback(32_702)]
+  var machine = Machine(Layout(300, [39, 51, 53, 55]), 1, knobs)
+  var audio = List.filled(4000, i16(2)) + List.filled(200_000, i16(0))
+  machine.process(edit audio)
+  expect audio[203_996..] == [269, 270, 269, 270]
+}
