@@ -80,8 +80,7 @@ pub fn Batch.run(
   spec model = Model { heads: @distances, motor, mixer, cuts: cuts.ideal(), strip: tape.strip }
   size = audio.size
   tape.roll(edit motor, edit @motions[..size], mixer.sound_on_sound)
-  prove identical(tape.strip, model.advanced().strip) by { unfold model.advanced() }
-  proof unfold is_rolled_from(model, tape, @motions[..size])
+  prove identical(tape.strip, model.advanced().strip)
 
   @echoes[..size].fill(0)
   @returns[..size].fill(0)

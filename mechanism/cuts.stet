@@ -1,5 +1,5 @@
 // The bass cut and the treble cut, which shape what's fed back.
-import ../model/cuts { IdealCut, IdealCuts, off_cuts_rest }
+import ../model/cuts { IdealCut, IdealCuts }
 import ./filter { Band, Corner, Filter, Filtered, Repeat, max_repeat }
 
 // A turn may have to wait for one fade, and then make its own, and it has 1,024 samples for both.
@@ -66,15 +66,15 @@ pub fn Cuts.shape(edit self, edit repeats: [Filtered]) {
   claim @ideal() == start.after(old repeats, repeats.size)
 
   if @treble.is_off() and @bass.is_off() {
-    prove every i in 0..=repeats.size { @ideal().after(repeats, i) == @ideal() } by {
-      off_cuts_rest(@ideal(), repeats, i)
-    }
-
+    // Cuts that are off stay as they are, whatever goes through them.
+    prove every i in 0..=repeats.size { @ideal().after(repeats, i) == @ideal() }
     return
   }
 
   for i in 0..repeats.size {
     invariant @ideal() == (old self).ideal().after(old repeats, i)
+
+    // The samples before i have been shaped, and the rest are as they were.
     invariant every j in 0..i {
       repeats[j] == (old self).ideal().after(old repeats, j).output((old repeats)[j])
     }

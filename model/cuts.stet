@@ -96,15 +96,3 @@ pub spec fn IdealCuts.after(self, repeats: [Filtered], count: Int) -> IdealCuts 
 pub spec fn IdealCut.is_off(self) -> Bool {
   @knob is none and @filter.corner is none and @fade_left == 0
 }
-
-pub proof fn an_off_cut_changes_nothing(cut: IdealCut, band: Band, signal: Int) {
-  require cut.is_off()
-  claim cut.output(band, signal) == signal and cut.next(band, signal) == cut
-}
-
-pub proof fn off_cuts_rest(cuts: IdealCuts, repeats: [Filtered], count: Int) {
-  require cuts.treble.is_off(), cuts.bass.is_off(), 0 <= count
-  claim cuts.after(repeats, count) == cuts
-
-  if count > 0 { off_cuts_rest(cuts, repeats, count - 1) }
-}

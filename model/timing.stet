@@ -100,7 +100,6 @@ pub proof fn cells_hold_their_recordings(run: Performance, count: Int) {
   if count > 0 {
     (strip, now) = (run.after(count - 1).strip, during(run, count - 1))
     cells_hold_their_recordings(run, count - 1)
-    takes_a_step(run, count - 1)
     keeps_erasing(run, count)
     moving_keeps_cells(strip, now.motor.speed)
     recording_keeps_cells(now.strip, now.drive(run.audio[count - 1]), now.motor.speed)

@@ -113,11 +113,7 @@ proof fn shapes_as_model(start: Model, audio: [Sample], repeats: [Filtered], cou
   require every i in 0..count { repeats[i] == during(start, audio, i).repeat() }
   claim start.cuts.after(repeats, count) == start.after(audio, count).cuts
 
-  if count > 0 {
-    shapes_as_model(start, audio, repeats, count - 1)
-    unfold during(start, audio, count - 1).recorded(audio[count - 1])
-    unfold start.after(audio, count - 1).advanced()
-  }
+  if count > 0 { shapes_as_model(start, audio, repeats, count - 1) }
 }
 
 proof fn mixes_as_model(start: Model, audio: [Sample], i: InBatch) {

@@ -61,10 +61,7 @@ proof fn returns_are_limited(now: Model, loudest: Int, count: Int) {
   require every distance in now.heads { now.sound(distance).abs() <= loudest }
   claim now.total_return(count).abs() * unity <= loudest * now.total_feed(count)
 
-  if count > 0 {
-    returns_are_limited(now, loudest, count - 1)
-    amplifying_is_limited(now.sound(now.heads[count - 1]), loudest, now.mixer.heads[count - 1].feed)
-  }
+  if count > 0 { returns_are_limited(now, loudest, count - 1) }
 }
 
 proof fn amplifying_is_limited(signal: Int, most: Int, gain: Int) {
@@ -78,8 +75,6 @@ proof fn sharing_limits_gain(returned: Int, total: Int, feedback: Int, loudest: 
 
   share = feedback * unity / total
   amplifying_is_limited(returned, returned.abs(), share)
-  mul_monotonic(returned.abs() * unity, loudest * total, share)
-  mul_monotonic(share * total, feedback * unity, loudest)
 }
 
 // Until a feed meets its level, it goes the same way at its full rate, and so runs out of room.

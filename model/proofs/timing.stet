@@ -12,8 +12,6 @@ proof fn takes_a_step(run: Performance, time: Int) {
     run.after(time).strip.moved(now.motor.speed, now.mixer.sound_on_sound.gain),
   )
   claim identical(next.strip, now.strip.recorded(now.drive(run.audio[time]), now.motor.speed))
-
-  unfold during(run, time).recorded(run.audio[time])
 }
 
 proof fn travel_adds_up(run: Performance, from: Int, to: Int) {
@@ -121,7 +119,6 @@ proof fn moving_keeps_bare(strip: Strip, speed: Speed, kept: Int) {
   cell = strip.next_cell()
   deposits_nothing(strip.recordings, cell * steps_per_cell, cell)
   prove on_loop(cell - strip.length, strip.length) == on_loop(cell, strip.length)
-  prove strip.finished(cell, kept) == strip.bare_cell(cell)
 }
 
 proof fn stays_bare(run: Performance, count: Int) {
