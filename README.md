@@ -77,10 +77,10 @@ fn main() {
 0: 8000
 18000: 7999
 24000: 7999
-42000: 3267
-48000: 3267
-66000: 1331
-72000: 1331
+42000: 3266
+48000: 3266
+66000: 1329
+72000: 1329
 ```
 The feedback alone would take a tenth off each repeat. The beep loses more, since it's an octave above the corner.
 
@@ -89,7 +89,7 @@ The feedback alone would take a tenth off each repeat. The beep loses more, sinc
 - **A very slow plan may not be heard.** The heads fade out below a 64th of full speed. If your `SpeedRange` goes lower, a plan's echoes can be quiet or silent, or peak more than a sample off, and the plan doesn't say so.
 - **Sound on sound builds up with feedback.** The two add, so with each at 60%, a quiet sound grows until the tape clips.
 - **Repeats are only sure to fade at up to 99.8% feedback.** Above that, some pitches can grow slowly.
-- **With both cuts off, a small offset can stay on the tape.** With several heads feeding back, at speeds such as 3/4, rounding can hold the output off zero for good, by up to about 2% of full scale in our trials. Either cut stops that, and `:bass_cut(8)` is too low to hear.
+- **With both cuts off, a small offset can stay on the tape.** With several heads feeding back, at speeds such as 3/4, rounding can hold the output off zero for good, by up to about 2% of full scale in our trials. Either cut stops that, and `:bass_cut(8)` changes the sound least.
 
 ## What's proved
 These hold for any layout, audio and knob movements.
@@ -109,7 +109,7 @@ These hold for any layout, audio and knob movements.
 - Every worn patch and the splice mark their own cells of the loop, on each lap, and no others. With no sound on sound, a cell holds what was recorded on it, as far as its flaws allow, until it has passed every head.
 
 **The feedback section** (model/feedback.stet)
-- If no feed or cut is ever touched, what's fed back is exactly the echo that's heard, with the feedback shared by the heads' levels.
+- If no feed or cut is ever touched, what's fed back is exactly the heads at their levels, with the feedback shared by those levels, as it was before there were feeds.
 - However the feeds are set, all the heads together feed back no more than the feedback times the loudest of them. That's before the cuts.
 - A feed that's left to follow is equal to its head's level from 512 samples on, even if the level keeps moving.
 - From 1,024 samples after a cut was last turned, only its new filter is heard, and a cut that's off changes nothing. At the lowest corners that filter is still settling then, with a time constant of 652 samples at a corner of 8.
@@ -128,7 +128,7 @@ These hold for any layout, audio and knob movements.
 ## What's only tested
 The ideal machine shares the real one's kernel, its cuts' tunings, the curves of its amplifier and of the fade at a crawl, and its knobs' first settings. So how it sounds is left to tests.
 - The output is exactly that of a second, plain model that shares no code. That's tried with every knob moving, on small loops and on a studio's loop with six heads, and with the knobs still on 2,048 heads.
-- An echo peaks within a sample of its tape reaching the head, at a steady or a changing speed, and so a plan's errors are the ones that you hear. That's down to a 64th of full speed. The machine above is among those tried, as is one with a dozen heads on three seconds of tape.
+- An echo peaks within a sample of its tape reaching the head, at a steady or a changing speed, and so a plan's errors are the ones that you hear. That's down to a 64th of full speed. The first machine above is among those tried, as is one with a dozen heads on three seconds of tape.
 - Pitch bends with speed, and the splice and the patches are heard at the right times and depths.
 - Resampling errors are 55 dB down on tones of up to 0.2 cycles a cell, and aliasing is 60 dB down.
 - Three long performances that don't touch the feeds or the cuts give the samples that they gave before the machine had them.
