@@ -1,17 +1,19 @@
 # Notes
 
 ## Open questions
-- Should rule 7 or rule 8 give way where they clash? With several heads feeding back, at speeds such as 3/4 and 3/8, rounding can keep a small offset going for good, and it could before there were feeds. With heads at 39, 51, 53 and 55 on 300 cells, at 3/4 speed and 99.8% feedback, the output can stay at 270. Rule 8 is kept, so with both cuts off that still happens. It happens with feeds of their own too, since a feed gives the same samples as one that follows an equal level. Either cut stops it, by taking one more unit off each repeat. Doing that with the cuts off would mend it, and change today's repeats by a unit a trip.
+None.
 
 ## Rules that must always hold
 1. However I cut my audio into blocks, I get the same samples out.
-2. An echo arrives when its stretch of tape reaches the head, whatever the motor did on the way.
+2. An echo arrives when its stretch of tape reaches the head, whatever the motor did on the way, unless I've wiped it.
 3. The splice, the worn patches and the repeats stay on their own stretch of tape, at any speed.
 4. My rhythm gets the closest speed and heads that the machine has, which is the least error on the worst beat. Down to a 64th of full speed, the error that I'm told is the error that I hear. Of equally close plans, the one whose heads let the tape run fastest wins, since it sounds brightest. Of those, the one with the least error in total wins, so one hard beat doesn't cost the others their heads.
 5. Processing a block never allocates, and no audio or knob movement crashes it or wraps a sample around.
 6. The motor takes its time, over a small change as much as a large one. It never overshoots, and it ends at exactly the speed that I set.
-7. No setting of the feeds and cuts starts a runaway. On a steady tape with no thump and no sound on sound, at up to 99.8% feedback, the repeats fade to exact silence. The one exception is in the open question.
+7. No setting of the feeds and cuts starts a runaway. On a steady tape with no thump and no sound on sound, at up to 99.8% feedback, the repeats fade to exact silence. The one exception is with both cuts off, where rule 8 comes first, and rounding may hold a small offset on the tape.
 8. If I never touch the feeds or the cuts, I get exactly the samples that I got before the machine had them.
+9. Nothing that I played before a wipe has any effect on the output from the wipe on.
+10. If I never wipe, I get exactly the samples that I got before the machine had a wipe.
 
 ## Other rules
 - Each beat of a rhythm has a head of its own, so extra beats are refused. Repeats from feedback don't count as beats.
@@ -19,7 +21,7 @@
 - A plan's knobs leave the feeds and the cuts as they're set. So a head with a feed of its own goes on repeating when a plan turns it off.
 - Any inertia and any range of speeds are allowed.
 - A slower tape holds less treble: about 20 kHz at full speed and 48 kHz, and in proportion below that.
-- The heads fade out below a 64th of full speed. A stopped tape is silent, records nothing and keeps what it has.
+- The heads fade out below a 64th of full speed. A stopped tape is silent, records nothing and keeps what it has until it's wiped.
 - A head's level says how much of it is heard, and its feed how much goes back to the record head. A feed is a level from 0 to unity, or follows its head's level, as it does at first. A feed for a missing head is refused.
 - A feed glides as a level does, from where it is. On its way back to following, it makes for where the level is at that moment, so it's there within 512 samples even if the level keeps moving.
 - When the feeds add up to more than unity, the feedback is divided by that total. Sound on sound adds to the feedback.
@@ -29,4 +31,9 @@
 - A cut may smear a repeat's tail, but doesn't hold back its start. The cuts come after the feedback knob, so a tail dies away by itself when the feedback is turned down.
 - A cut that's turned fades to its new setting over 512 samples, once any fade that's under way has ended. So it makes no click, and takes full effect within 1,024 samples. From then on, a cut that's off changes nothing.
 - Flaws affect sound as it's recorded, so every head hears the same dropout. The tape doesn't wear any further with use, and the splice's thump is the same on every lap, from the first.
+- A wipe takes all of the recorded sound off the tape at once, with no fade, at any speed and any settings. That includes the sound that's still under the record head or ringing in a cut.
+- A wipe comes just before its sample, so that sample's input is recorded as usual. It's done once, and two at the same sample do what one does. A wipe in a block that's refused isn't made.
+- A wipe turns no knob and doesn't move the tape. The motor, and any glide or fade, carry on as they were, and the dry signal is untouched.
+- The splice and the worn patches aren't recorded sound, so a wipe leaves them. The splice's thump goes on, but the repeats that it had made are wiped.
+- A wipe among the knobs that a machine is built with does nothing, since the tape is blank.
 - The dry signal isn't delayed or colored. The output clips at full scale.

@@ -30,8 +30,8 @@ test "so does a long loop with flaws" {
   expect fingerprint(performed(layout, 3)) == 13_717_985_846_430_066_243
 }
 
-// This is the open question in NOTES.md. The repeats should fade, but mending that would change
-// these samples.
+// This is the exception to rule 7 in NOTES.md. Making these repeats fade would change the samples,
+// and keeping them comes first.
 test "so does an offset that rounding keeps going" {
   knobs: List<tapeecho.Knob> = [:speed(tapeecho.full_speed * 3 / 4), :feedback(32_702)]
   var machine = Machine(Layout(300, [39, 51, 53, 55]), 1, knobs)
