@@ -1,5 +1,5 @@
-// A caller who never touches the feeds or the cuts gets the samples that they got without them.
-// The fingerprints were taken before the machine had either, so don't take them again.
+// A caller who never uses the feeds, the cuts or the wipe gets the samples that they got without
+// them. Each fingerprint was taken before what it leaves unused was added, so don't take it again.
 import tapeecho { Layout, Machine, Sample, Splice, WornPatch, unity }
 import ./performance { Performance }
 
@@ -38,4 +38,21 @@ test "so does an offset that rounding keeps going" {
   var audio = List.filled(4000, i16(2)) + List.filled(200_000, i16(0))
   machine.process(edit audio)
   expect audio[203_996..] == [269, 270, 269, 270]
+}
+
+fn performed_with_shaping(layout: Layout, seed: u32) -> List<Sample> {
+  performance = Performance(seed, 30_000, layout.heads.size).shaped(seed, layout.heads.size)
+  var machine = Machine(layout, 200, [:feedback(unity * 9 / 10), :bass_cut(64)])
+  var audio = copy performance.audio
+  machine.process(edit audio, performance.movements)
+  audio
+}
+
+test "with the feeds and the cuts moving too, a caller who never wipes gets the same samples" {
+  small = Layout(150, [32, 57, 118])
+  splice = Splice { center: 3000, reach: 100, thump: 1500 }
+  worn = [WornPatch { center: 900, reach: 400, loss: 20_000 }]
+  flawed = Layout(8000, [300, 600, 900, 1200, 5000], splice, worn)
+  expect fingerprint(performed_with_shaping(small, 4)) == 4_158_239_617_097_229_628
+  expect fingerprint(performed_with_shaping(flawed, 6)) == 1_719_697_908_265_790_317
 }
