@@ -59,7 +59,7 @@ pub type Plan = rhythm.Plan
 pub type Tap = rhythm.Tap
 pub type RhythmError = rhythm.RhythmError
 
-// A knob, and where to turn it to.
+// A knob, and where to turn it to. `:wipe` is a button, which acts once and doesn't stay on.
 pub type Knob =
   | speed(Speed)           // It starts at `full_speed`.
   | head(Size, Level)      // A head's index in the layout, and how much is heard, at first `unity`.
@@ -71,6 +71,7 @@ pub type Knob =
   | send(Gain)             // How much of the input is recorded. It starts at `unity`.
   | dry(Gain)              // How much of the input is in the output. It starts at `unity`.
   | echo(Gain)             // How much of the tape is in the output. It starts at `unity`.
+  | wipe                   // Takes all of the recorded sound off the tape at once.
 
 // A knob that's turned just before sample `at` of a block.
 pub data Movement { at: Size, knob: Knob }
@@ -151,7 +152,8 @@ pub fn Machine.speed(self) -> Speed {
 
 // Turns a knob just before the next sample. The motor follows as its inertia allows, and a level
 // or a feed glides at the rate of `unity` in 512 samples, so that it doesn't click. A cut fades
-// to its new setting within 1,024 samples.
+// to its new setting within 1,024 samples. A wipe has no fade, and the time that the call takes is
+// in proportion to the loop's length.
 pub fn Machine.turn(edit self, knob: Knob) fails KnobError {
   claim never allocates
   claim never frees
@@ -184,6 +186,10 @@ fn Machine.set(edit self, knob: Knob) {
     :send(gain) => @mixer.send.target = i32(gain)
     :dry(gain) => @mixer.dry.target = i32(gain)
     :echo(gain) => @mixer.echo.target = i32(gain)
+    :wipe => {
+      @tape.wipe()
+      @cuts.wipe()
+    }
   }
 }
 

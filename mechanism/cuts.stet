@@ -35,6 +35,11 @@ inline fn Cut.run(edit self, band: Band, signal: Repeat) -> Filtered {
   i32((Int(shaped) * (fade_time - @fade_left) + Int(was) * @fade_left) / fade_time)
 }
 
+fn Cut.wipe(edit self) {
+  @filter = Filter(@filter.corner)
+  @leaving = Filter(@leaving.corner)
+}
+
 fn Cut.is_off(self) -> Bool { @knob is none and @filter.corner is none and @fade_left == 0 }
 
 pub spec fn Cut.ideal(self) -> IdealCut {
@@ -83,6 +88,14 @@ pub fn Cuts.shape(edit self, edit repeats: [Filtered]) {
 
     repeats[i] = @bass.run(:bass, @treble.run(:treble, repeats[i]))
   }
+}
+
+// Empties the filters, whose tails would be recorded on a wiped tape. A fade carries on.
+pub fn Cuts.wipe(edit self) {
+  claim @ideal() == (old self).ideal().wiped()
+
+  @treble.wipe()
+  @bass.wipe()
 }
 
 pub spec fn Cuts.ideal(self) -> IdealCuts {

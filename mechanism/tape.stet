@@ -49,6 +49,18 @@ pub fn Tape.new(layout: Layout) -> Tape {
   }
 }
 
+// Takes off all that was recorded, even what's still under the record head. The flaws stay.
+pub simd fn Tape.wipe(edit self) {
+  proved require @is_ready()
+  claim never panics
+  claim identical(@strip, (old @strip).wiped()) and @is_ready() and @transport == old @transport
+
+  for i, coating in @coatings { @cells[i] = coating.thump }
+  for i in 0..head_width { @cells[@transport.length + i] = @coatings[i].thump }
+  @record_head = RecordHead.new()
+  @strip = proof_only(@strip.wiped())
+}
+
 // Where one sample left the tape.
 pub data Motion { speed: Speed, transport: Transport, is_new_cell: Bool }
 

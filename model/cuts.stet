@@ -69,6 +69,14 @@ pub spec fn IdealCut.next(self, band: Band, signal: Int) -> IdealCut {
   IdealCut { ..now, filter: now.filter.next(band, signal), leaving }
 }
 
+pub spec fn IdealCut.wiped(self) -> IdealCut {
+  IdealCut {
+    ..self,
+    filter: IdealFilter { ..@filter, average: 0 },
+    leaving: IdealFilter { ..@leaving, average: 0 },
+  }
+}
+
 // What's fed back goes through the treble cut, and then the bass cut.
 pub spec data IdealCuts { treble: IdealCut, bass: IdealCut }
 
@@ -85,6 +93,10 @@ pub spec fn IdealCuts.next(self, repeat: Int) -> IdealCuts {
     treble: @treble.next(:treble, repeat),
     bass: @bass.next(:bass, @treble.output(:treble, repeat)),
   }
+}
+
+pub spec fn IdealCuts.wiped(self) -> IdealCuts {
+  IdealCuts { treble: @treble.wiped(), bass: @bass.wiped() }
 }
 
 // The cuts once the first few of these have been through them.

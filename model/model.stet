@@ -42,6 +42,11 @@ pub spec fn Model.recorded(self, input: Sample) -> Model {
   Model { ..self, cuts: @cuts.next(@repeat()), strip: @strip.recorded(@drive(input), @motor.speed) }
 }
 
+// The machine with no sound left in it.
+pub spec fn Model.wiped(self) -> Model {
+  Model { ..self, cuts: @cuts.wiped(), strip: @strip.wiped() }
+}
+
 pub spec fn Model.drive(self, input: Sample) -> Drive {
   opaque
 

@@ -36,8 +36,9 @@ pub spec fn knobs_at(movements: [Movement], time: Int) -> [Knob] {
 }
 
 pub spec fn all_turned(model: Model, knobs: [Knob]) -> Model {
-  // A knob doesn't move the tape, or change what's on it.
-  claim result.heads == model.heads and identical(result.strip, model.strip)
+  // A knob doesn't move the tape, and only a wipe changes what's on it.
+  claim result.heads == model.heads
+  claim identical(result.strip, if knobs.has(:wipe) { model.strip.wiped() } else { model.strip })
   claim result.motor.speed == model.motor.speed and result.motor.inertia == model.motor.inertia
 
   last = knobs.last() else return model
@@ -59,6 +60,7 @@ pub spec fn turned(model: Model, knob: Knob) -> Model {
     :send(gain) => mixer.send.target = i32(gain)
     :dry(gain) => mixer.dry.target = i32(gain)
     :echo(gain) => mixer.echo.target = i32(gain)
+    :wipe => return model.wiped()
   }
 
   Model { ..model, motor, mixer, cuts }

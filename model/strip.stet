@@ -59,6 +59,16 @@ pub spec fn Strip.recorded(self, sample: Int, speed: Speed) -> Strip {
   Strip { ..self, recordings: @recordings + [recording], carry: amount.floor_mod(steps_per_cell) }
 }
 
+// Every cell is bare again. Each recording keeps its place, but has no strength left.
+pub spec fn Strip.wiped(self) -> Strip {
+  Strip {
+    ..self,
+    recordings: @recordings.map(recording => Recording { ..recording, dose: 0 }),
+    carry: 0,
+    cells: range_list(-15, @next_cell()).map(cell => @bare_cell(cell)),
+  }
+}
+
 // What a playback head picks up when it's centered on this point.
 pub spec fn Strip.sound_at(self, point: Int) -> Int {
   opaque

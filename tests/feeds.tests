@@ -1,17 +1,6 @@
 // Each head's feed, which says how much of it repeats.
 import tapeecho { Knob, Layout, Machine, Movement, Sample, unity }
-import ./signals { burst, four_heads, peak, played, silence }
-
-// The audio has echoes of the burst at these times and heights, to within 1%, and nothing else.
-fn expect_echoes(take audio: List<Sample>, echoes: [(Int, Int)]) {
-  for (start, height) in echoes {
-    expect (peak(audio[start + 200..start + 280]) - height).abs() <= height / 100
-    expect audio[start + 12] > height * 9 / 10 and audio[start + 468] < -height * 9 / 10
-    audio[start - 32..start + 512].fill(0)
-  }
-
-  expect peak(audio) == 0
-}
+import ./signals { burst, expect_echoes, four_heads, played, silence }
 
 test "a head can be heard without repeating" {
   var machine = four_heads([2, 3], [:feedback(unity / 2), :feed(2, :level(0))])

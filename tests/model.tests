@@ -146,7 +146,17 @@ fn Model.turn(edit self, knob: Knob) {
     :send(to) => @level_knobs[send] = to
     :dry(to) => @level_knobs[dry] = to
     :echo(to) => @level_knobs[echo] = to
+    :wipe => @forget()
   }
+}
+
+// Nothing that was played is left: not on the tape, on its way there or in a cut.
+fn Model.forget(edit self) {
+  for cell in @cells.keys() { @cells[cell] = after_wear(@layout, cell, 0) }
+  @history.clear()
+  @total_recorded = 0
+  for edit filter in @bass.filters { filter.average = 0 }
+  for edit filter in @treble.filters { filter.average = 0 }
 }
 
 // The tape has only its flaws until it has passed the record head.

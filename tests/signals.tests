@@ -32,6 +32,17 @@ pub fn played(edit machine: Machine, take audio: List<Sample>) -> List<Sample> {
   audio
 }
 
+// The audio has echoes of the burst at these times and heights, to within 1%, and nothing else.
+pub fn expect_echoes(take audio: List<Sample>, echoes: [(Int, Int)]) {
+  for (start, height) in echoes {
+    expect (peak(audio[start + 200..start + 280]) - height).abs() <= height / 100
+    expect audio[start + 12] > height * 9 / 10 and audio[start + 468] < -height * 9 / 10
+    audio[start - 32..start + 512].fill(0)
+  }
+
+  expect peak(audio) == 0
+}
+
 pub fn peak(audio: [Sample]) -> Int { Int(audio[peak_time(audio)]).abs() }
 
 // The middle of the loudest samples, since a dull click can have a flat top.
