@@ -50,6 +50,12 @@ test "so do they while the repeats are being shaped" {
     == in_blocks(nearest, performance, [])
 }
 
+test "so do they when the tape is wiped" (seed: u32, sizes: List<u8>, nearest: Nearest) {
+  performance = Performance(seed, 500).shaped(seed).with_wipes(seed)
+  expect in_blocks(nearest, performance, sizes.map(size => Int(size)))
+    == in_blocks(nearest, performance, [])
+}
+
 test "a movement is the same as turning the knob just before its sample" (
   seed: u32,
   nearest: Nearest,

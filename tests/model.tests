@@ -242,13 +242,21 @@ test "so does one whose repeats are being shaped" (seed: u32, nearest: Nearest) 
   expect_as_model(layout, 50, Performance(seed, 1200).shaped(seed))
 }
 
+test "so does one that's wiped as it plays" (seed: u32, thump: i16, nearest: Nearest) {
+  splice = Splice { center: 3, reach: 8, thump }
+  worn = [WornPatch { center: 90, reach: 20, loss: 20_000 }]
+  layout = Layout(nearest + 69, [nearest, nearest + 15, nearest + 37], splice, worn)
+  expect_as_model(layout, 50, Performance(seed, 1200).shaped(seed).with_wipes(seed))
+}
+
 test "so does a studio's machine, for more than a lap in one block" {
   set_time_limit(120s)
   splice = Splice { center: 30_000, reach: 100, thump: 1500 }
   worn = List.filled_by(6, i => WornPatch { center: 9000 * i, reach: 5000, loss: 4000 * (i + 1) })
   layout = Layout(48_000, [3000, 6000, 9000, 12_000, 33_000, 47_968], splice, worn)
   performance = Performance(1, 120_000, layout.heads.size)
-  expect_as_model(layout, 12_000, each(performance, performance.shaped(3, layout.heads.size)))
+  shaped = performance.shaped(3, layout.heads.size)
+  expect_as_model(layout, 12_000, each(performance, shaped, shaped.with_wipes(1)))
 }
 
 test "so does a machine with the most heads there can be" {

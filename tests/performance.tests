@@ -37,6 +37,23 @@ pub fn Performance.shaped(self, seed: u32, head_count: Size = 3) -> Performance 
   Performance { audio: @audio, movements: movements.sorted_by(movement => movement.at) }
 }
 
+// The same performance, with a few wipes at any place among the other movements.
+pub fn Performance.with_wipes(self, seed: u32) -> Performance {
+  var rng = random.new(Int(seed) + 2), movements = copy @movements
+  for _ in 0..=rng.below(4) {
+    // Half of them share a sample with another movement.
+    at = if rng.below(2) == 0 and rng.choice(movements) is some(other) {
+      other.at
+    } else {
+      rng.below(@audio.size)
+    }
+
+    movements.insert(rng.below(movements.size + 1), Movement { at, knob: :wipe })
+  }
+
+  Performance { audio: @audio, movements: movements.sorted_by(movement => movement.at) }
+}
+
 fn any_shaping_knob(edit rng: random.Rng, head_count: Size) -> Knob {
   match rng.below(6) {
     0 => :feedback(any_setting(edit rng, 2 * unity))

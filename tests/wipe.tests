@@ -1,5 +1,6 @@
 // Wiping the tape.
-import tapeecho { Knob, Layout, Machine, Movement, Sample, full_speed, unity }
+import tapeecho { Knob, Layout, Machine, Movement, Sample, Splice, WornPatch, full_speed, unity }
+import ./performance { Nearest, Performance }
 import ./signals { burst, expect_echoes, four_heads, peak, played, silence, tone }
 
 fn wipe_at(at: Size) -> Movement { Movement { at, knob: :wipe } }
@@ -85,4 +86,69 @@ test "a wipe in a block that's refused isn't made" {
   movements = [wipe_at(10), Movement { at: 20, knob: :head(4, unity) }]
   expect machine.process(edit block, movements) fails :no_such_head(4)
   expect_echoes(first + played(edit machine, silence(20_000)), [(12_000, 8000)])
+}
+
+// The splice lies across the start of the loop.
+fn flawed_machine(nearest: Nearest, knobs: [Knob]) -> Machine {
+  splice = Splice { center: 3, reach: 8, thump: 5000 }
+  worn = [WornPatch { center: 90, reach: 20, loss: 20_000 }]
+  Machine(Layout(nearest + 69, [nearest, nearest + 15, nearest + 37], splice, worn), 50, knobs)
+}
+
+test "nothing that was played before a wipe has any effect after it" (
+  seed: u32,
+  nearest: Nearest,
+  wait: u8,
+) {
+  Performance { audio, movements } = Performance(seed, 1500).shaped(seed)
+  at = 1 + 4 * Int(wait)
+  wiping = (movements + [wipe_at(at)]).sorted_by(movement => movement.at)
+  machine = flawed_machine(nearest, [:feedback(unity), :bass_cut(8), :treble_cut(64)])
+  expect performed(machine, audio, wiping)[at..]
+    == performed(machine, silence(at) + audio[at..], wiping)[at..]
+}
+
+test "a wipe leaves the splice, and doesn't move the tape" {
+  machine = flawed_machine(32, [:dry(0), :speed(full_speed * 3 / 7), :sound_on_sound(unity)])
+  at = each(1..300)
+  bare = performed(machine, silence(900), [])
+  expect peak(bare[600..]) > 4000
+  expect performed(machine, tone(at, 23) + silence(900 - at), [wipe_at(at)])[at..] == bare[at..]
+}
+
+test "the dry signal is untouched, even while it glides" (seed: u32) {
+  machine = flawed_machine(32, [:echo(0)])
+  Performance { audio, movements } = Performance(seed, 600).with_wipes(seed)
+  wiping = movements.filter(movement => movement.knob is not :echo(_))
+  expect performed(machine, audio, wiping)
+    == performed(machine, audio, wiping.filter(movement => movement.knob != :wipe))
+}
+
+// There's nothing on the tape yet, so all that the wipe could change is the knobs. The second turn
+// of each cut is still waiting for the first to fade.
+test "every glide and fade carries on through a wipe" {
+  machine = Machine(Layout(100, [32, 50]), 300, [:bass_cut(4096)])
+  knobs: List<Knob> = [
+    :speed(full_speed / 2),
+    :head(0, unity / 4),
+    :feed(1, :level(0)),
+    :feedback(unity),
+    :bass_cut(8),
+    :treble_cut(512),
+    :sound_on_sound(unity / 2),
+    :send(2 * unity),
+    :dry(0),
+    :echo(2 * unity),
+  ]
+
+  turns = knobs.map(knob => Movement { at: 0, knob })
+    + [Movement { at: 50, knob: :bass_cut(none) }, Movement { at: 50, knob: :treble_cut(4096) }]
+
+  input = silence(100) + tone(1400, 30, 3000)
+  expect performed(machine, input, turns + [wipe_at(100)]) == performed(machine, input, turns)
+}
+
+test "a machine that's built with a wipe isn't wiped again" {
+  expect performed(flawed_machine(32, [:wipe]), burst(900), [])
+    == performed(flawed_machine(32, []), burst(900), [])
 }
