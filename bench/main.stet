@@ -1,4 +1,4 @@
-// Times the machine on ten minutes of noise at 48 kHz.
+// Times the machine on ten minutes of noise at 48 kHz, and times a wipe.
 import random
 import tapeecho { Cells, Knob, Layout, Machine, Movement, full_speed, unity }
 
@@ -32,6 +32,17 @@ fn time_blocks(head_count: Size, block_size: Size, knobs: [Knob] = []) {
   )
 }
 
+// A wipe does the same work whatever is on the tape.
+fn time_wipe(tape_seconds: Size) {
+  var machine = Machine(Layout(tape_seconds * sample_rate, [4000]), 1)
+  wipes = 60_000 / tape_seconds
+  start = Clock.monotonic()
+  for _ in 0..wipes { machine.turn(:wipe) }
+  elapsed = (Clock.monotonic() - start).float_seconds()
+  microseconds = (elapsed * 1e6 / F64(wipes)).to_fixed(1)
+  Console.print("A wipe of {tape_seconds} s of tape: {microseconds} µs")
+}
+
 fn main() {
   for (head_count, block_size) in [(1, 256), (4, 256), (16, 256), (4, 1), (4, 48_000)] {
     time_blocks(head_count, block_size)
@@ -40,4 +51,6 @@ fn main() {
   Console.print("With both cuts on, and a feed for each head:")
   feeds = List.filled_by(4, head => Knob.feed(head, :level(unity / 2)))
   time_blocks(4, 256, feeds + [:bass_cut(128), :treble_cut(2048)])
+
+  for tape_seconds in [1, 60] { time_wipe(tape_seconds) }
 }
