@@ -89,18 +89,21 @@ pub proof fn an_unused_tape_stays_bare(run: Performance, heard: Int, distance: C
   stays_bare(run, heard + 1)
   takes_a_step(run, heard)
   keeps_its_loop(run, heard + 1)
+  prove is_bare(now.strip) and now.strip.is_same_loop(run.start.strip)
+  sounds_bare(now.strip, now.strip.position - distance * steps_per_cell)
 }
 
-// Nothing is lost on the way. Each cell that has left the record head holds all that was ever
-// recorded on it, as far as its own flaws let it.
+// Nothing is lost on the way. Each cell that has left the record head holds all that was
+// recorded on it and hasn't been wiped, as far as its own flaws let it.
 pub proof fn cells_hold_their_recordings(run: Performance, count: Int) {
   require 0 <= count <= run.audio.size, run.start.strip.is_blank(), erases_fully(run)
   claim holds_its_recordings(run.after(count).strip)
 
   if count > 0 {
-    (strip, now) = (run.after(count - 1).strip, during(run, count - 1))
+    (strip, now) = (run.before(count - 1).strip, during(run, count - 1))
     cells_hold_their_recordings(run, count - 1)
     keeps_erasing(run, count)
+    wiping_leaves_it_bare(run.after(count - 1).strip)
     moving_keeps_cells(strip, now.motor.speed)
     recording_keeps_cells(now.strip, now.drive(run.audio[count - 1]), now.motor.speed)
   }

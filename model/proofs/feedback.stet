@@ -118,7 +118,10 @@ spec fn time_needed(cut: IdealCut) -> Int {
 
 proof fn turns_leave_cut(model: Model, movements: [Movement], time: Int, band: Band) {
   require every movement in movements { not turns_cut(movement.knob, band) }
-  claim cut_of(all_turned(model, knobs_at(movements, time)), band) == cut_of(model, band)
+
+  spec was = cut_of(model, band)
+  claim cut_of(all_turned(model, knobs_at(movements, time)), band)
+    == if knobs_at(movements, time).has(:wipe) { was.wiped() } else { was }
 
   if movements.size > 0 {
     turns_leave_cut(model, movements[..movements.size - 1], time, band)

@@ -9,7 +9,7 @@ proof fn takes_a_step(run: Performance, time: Int) {
   claim now.mixer == run.before(time).mixer.later(1) and next.mixer == now.mixer
   claim identical(
     now.strip,
-    run.after(time).strip.moved(now.motor.speed, now.mixer.sound_on_sound.gain),
+    run.before(time).strip.moved(now.motor.speed, now.mixer.sound_on_sound.gain),
   )
   claim identical(next.strip, now.strip.recorded(now.drive(run.audio[time]), now.motor.speed))
 }
@@ -81,6 +81,16 @@ proof fn recording_keeps_cells(strip: Strip, sample: Int, speed: Speed) {
   }
 }
 
+proof fn wiping_leaves_it_bare(strip: Strip) {
+  claim is_bare(strip.wiped()) and holds_its_recordings(strip.wiped())
+
+  prove every cell in -15..strip.next_cell() {
+    strip.wiped().finished(cell, 0) == strip.bare_cell(cell)
+  } by {
+    deposits_nothing(strip.wiped().recordings, cell * steps_per_cell, cell)
+  }
+}
+
 spec fn is_inaudible(recording: Recording, point: Int) -> Bool {
   recording.dose == 0 or (recording.position - point).abs() >= 32 * steps_per_cell
 }
@@ -111,6 +121,11 @@ spec fn is_bare(strip: Strip) -> Bool {
     and every cell in -15..strip.next_cell() { strip.cell(cell) == strip.bare_cell(cell) }
 }
 
+proof fn sounds_bare(strip: Strip, point: Int) {
+  require is_bare(strip)
+  claim strip.sound_at(point) == strip.bare_sound_at(point)
+}
+
 proof fn moving_keeps_bare(strip: Strip, speed: Speed, kept: Int) {
   require is_bare(strip)
   claim is_bare(strip.moved(speed, kept))
@@ -129,7 +144,8 @@ proof fn stays_bare(run: Performance, count: Int) {
     now = during(run, count - 1)
     stays_bare(run, count - 1)
     takes_a_step(run, count - 1)
-    moving_keeps_bare(run.after(count - 1).strip, now.motor.speed, now.mixer.sound_on_sound.gain)
+    wiping_leaves_it_bare(run.after(count - 1).strip)
+    moving_keeps_bare(run.before(count - 1).strip, now.motor.speed, now.mixer.sound_on_sound.gain)
   }
 }
 
