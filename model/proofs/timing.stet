@@ -24,7 +24,7 @@ proof fn travel_adds_up(run: Performance, from: Int, to: Int) {
   }
 }
 
-proof fn keeps_its_loop(run: Performance, count: Int) {
+internal proof fn keeps_its_loop(run: Performance, count: Int) {
   require 0 <= count <= run.audio.size
   claim run.after(count).strip.is_same_loop(run.start.strip)
   claim run.after(count).strip.recordings.size == run.start.strip.recordings.size + count
@@ -81,7 +81,7 @@ proof fn recording_keeps_cells(strip: Strip, sample: Int, speed: Speed) {
   }
 }
 
-proof fn wiping_leaves_it_bare(strip: Strip) {
+internal proof fn wiping_leaves_it_bare(strip: Strip) {
   claim is_bare(strip.wiped()) and holds_its_recordings(strip.wiped())
 
   prove every cell in -15..strip.next_cell() {
@@ -116,17 +116,17 @@ proof fn is_bare_between_recordings(strip: Strip, point: Int) {
   }
 }
 
-spec fn is_bare(strip: Strip) -> Bool {
+internal spec fn is_bare(strip: Strip) -> Bool {
   (every recording in strip.recordings { recording.dose == 0 })
     and every cell in -15..strip.next_cell() { strip.cell(cell) == strip.bare_cell(cell) }
 }
 
-proof fn sounds_bare(strip: Strip, point: Int) {
+internal proof fn sounds_bare(strip: Strip, point: Int) {
   require is_bare(strip)
   claim strip.sound_at(point) == strip.bare_sound_at(point)
 }
 
-proof fn moving_keeps_bare(strip: Strip, speed: Speed, kept: Int) {
+internal proof fn moving_keeps_bare(strip: Strip, speed: Speed, kept: Int) {
   require is_bare(strip)
   claim is_bare(strip.moved(speed, kept))
 
