@@ -33,8 +33,8 @@ To hear it, `stet build demo/main.stet -o tmp/demo && tmp/demo` writes a tune wi
 |-|-|
 | `Layout(length, heads, splice, worn)` | Describes the loop, in cells. The splice and the `WornPatch`es are optional. Heads go in order, 32 cells clear of the record head, and there can be 2,048. |
 | `Machine(layout, inertia, knobs)` | Allocates a blank tape, at 6 bytes a cell. The motor takes `inertia` samples to make 63% of a change. |
-| `machine.process(edit block, movements)` | Processes a block of any size, and turns knobs at exact samples inside it. |
-| `machine.turn(knob)` | Turns `:speed`, `:head`, `:feed`, `:feedback`, `:bass_cut`, `:treble_cut`, `:sound_on_sound`, `:send`, `:dry` or `:echo` between blocks. tapeecho.stet describes each. |
+| `machine.process(edit block, movements)` | Processes a block of any size, and turns knobs or wipes the tape at exact samples inside it. |
+| `machine.turn(knob)` | Turns `:speed`, `:head`, `:feed`, `:feedback`, `:bass_cut`, `:treble_cut`, `:sound_on_sound`, `:send`, `:dry` or `:echo` between blocks, or makes a `:wipe`. tapeecho.stet describes each. |
 | `machine.speed()` | Returns the tape's real speed. |
 | `plan_rhythm(layout, beats, speeds)` | Chooses a speed and a head for each beat, and states the errors. It uses an eighth of full speed and up, unless you give a `SpeedRange`. It allocates. |
 | `knobs_for(layout, plan)` | Returns the knobs that play a plan. They leave the feeds and the cuts alone. It allocates. |
@@ -84,7 +84,43 @@ fn main() {
 ```
 The feedback alone would take a tenth off each repeat. The beep loses more, since it's an octave above the corner.
 
+## Wiping the tape
+When a song stops or jumps, `:wipe` keeps the last take's repeats out of the next. It takes all of the recorded sound off the tape at once, at any speed, even with the tape stopped. Make it between blocks with `machine.turn(:wipe)`, or at an exact sample as a `Movement`. It comes just before that sample, whose input echoes as usual.
+
+```stet
+import studio/tapeecho { Layout, Machine, Movement, unity }
+
+fn main() {
+  var machine = Machine(Layout(48_000, [12_000]), 12_000, [:feedback(unity * 9 / 10)])
+
+  // One take starts with a beep, and the next starts with another at sample 30,000.
+  var audio = List.filled(60_000, i16(0))
+  cycle: [i16; 8] = [0, 5657, 8000, 5657, 0, -5657, -8000, -5657]
+  for start in [0, 30_000] {
+    for t in 0..480 { audio[start + t] = cycle[t % 8] }
+  }
+
+  machine.process(edit audio, [Movement { at: 30_000, knob: :wipe }])
+  for at in 0..audio.size by 6000 {
+    height = audio[at + 200..at + 280].max() else 0
+    if height > 0 { Console.print("{at}: {height}") }
+  }
+}
+```
+```text
+0: 8000
+12000: 7998
+24000: 7196
+30000: 8000
+42000: 7998
+54000: 7196
+```
+The first beep would have come again at 36,000 and 48,000. A wipe is done once, and turns no knob: the motor, and any glide or fade, carry on. It leaves the dry signal, the splice and the worn patches as they are.
+
+**A wipe of a second of tape (48,000 cells) takes about 3 µs,** or about 20 µs if the tape has dropped out of the processor's cache. A block of 256 lasts 5,333 µs at 48 kHz. A wipe doesn't allocate, but it goes over the whole loop, so a minute of tape takes about 600 µs. bench/main.stet measures the first and the last of those.
+
 ## Watch out for
+- **A wipe has no fade.** An echo that's sounding is cut off there, which can click.
 - **A light motor clicks.** A jump from full speed to a quarter records a click of 32% of the signal at an inertia of 1, 5% at 10 and 0.5% at 100. At 1, repeated jumps can make 95% feedback run away. Use 128 or more if the speed will be played.
 - **A very slow plan may not be heard.** The heads fade out below a 64th of full speed. If your `SpeedRange` goes lower, a plan's echoes can be quiet or silent, or peak more than a sample off, and the plan doesn't say so.
 - **Sound on sound builds up with feedback.** The two add, so with each at 60%, a quiet sound grows until the tape clips.
@@ -92,7 +128,7 @@ The feedback alone would take a tenth off each repeat. The beep loses more, sinc
 - **With both cuts off, a small offset can stay on the tape.** With several heads feeding back, at speeds such as 3/4, rounding can hold the output off zero for good, by up to about 2% of full scale in our trials. Either cut stops that, and `:bass_cut(8)` changes the sound least.
 
 ## What's proved
-These hold for any layout, audio and knob movements.
+These hold for any layout, audio, knob movements and wipes.
 
 **Processing**
 - Block sizes never change an output sample, or what the machine does next (proved.stet).
@@ -106,7 +142,7 @@ These hold for any layout, audio and knob movements.
 - A head is centered on the point where a sample was recorded just when the tape has traveled that head's distance, whatever the motor did on the way. That the echo *peaks* there depends on the kernel's shape, which is only tested.
 - A head plays nothing but the splice's thump, from the first lap on, unless a sound or a repeat was recorded within 32 cells of the point that's under it. That's for a machine that has never had sound on sound, which brings sounds around again on each lap.
 - Running the tape doesn't change it. Until something is recorded, a head plays just the same thump on each lap, with any sound on sound.
-- Every worn patch and the splice mark their own cells of the loop, on each lap, and no others. With no sound on sound, a cell holds what was recorded on it, as far as its flaws allow, until it has passed every head.
+- Every worn patch and the splice mark their own cells of the loop, on each lap, and no others. With no sound on sound, a cell holds what was recorded on it, as far as its flaws allow, until it has passed every head or the tape is wiped.
 
 **The feedback section** (model/feedback.stet)
 - If no feed or cut is ever touched, what's fed back is exactly the heads at their levels, with the feedback shared by those levels, as it was before there were feeds.
@@ -114,6 +150,12 @@ These hold for any layout, audio and knob movements.
 - A feed that's left to follow is equal to its head's level from 512 samples on, even if the level keeps moving.
 - From 1,024 samples after a cut was last turned, only its new filter is heard, and a cut that's off changes nothing. At the lowest corners that filter is still settling then, with a time constant of 652 samples at a corner of 8.
 - With nothing coming in, what a cut's filter holds shrinks in every sample, until it's exactly silent. That the whole loop fades is only tested.
+
+**A wipe** (model/wipe.stet)
+- Nothing that was played before a wipe has any effect on the output from the wipe on.
+- It leaves nothing on the tape but the splice's thump. With no thump, the output is exactly 0 from a wipe until something is played, whatever is done to the knobs.
+- The motor, the tape's position, and every glide and fade go on just as they would have without it.
+- Two wipes in a row do what one does, and no other knob changes what's on the tape.
 
 **The motor**
 - It never moves away from the knob or past it. If the knob is left alone, it ends at exactly that speed.
@@ -127,11 +169,11 @@ These hold for any layout, audio and knob movements.
 
 ## What's only tested
 The ideal machine shares the real one's kernel, its cuts' tunings, the curves of its amplifier and of the fade at a crawl, and its knobs' first settings. So how it sounds is left to tests.
-- The output is exactly that of a second, plain model that shares no code. That's tried with every knob moving, on small loops and on a studio's loop with six heads, and with the knobs still on 2,048 heads.
+- The output is exactly that of a second, plain model that shares no code. That's tried with every knob moving, with and without wipes, on small loops and on a studio's loop with six heads, and with the knobs still on 2,048 heads.
 - An echo peaks within a sample of its tape reaching the head, at a steady or a changing speed, and so a plan's errors are the ones that you hear. That's down to a 64th of full speed. The first machine above is among those tried, as is one with a dozen heads on three seconds of tape.
 - Pitch bends with speed, and the splice and the patches are heard at the right times and depths.
 - Resampling errors are 55 dB down on tones of up to 0.2 cycles a cell, and aliasing is 60 dB down.
-- Three long performances that don't touch the feeds or the cuts give the samples that they gave before the machine had them.
+- Three long performances that don't touch the feeds or the cuts give the samples that they gave before the machine had them. Two more, which move the feeds and the cuts but never wipe, give the samples that they gave before it had a wipe.
 - At every corner, a cut's tuning is within 0.3 dB of its curve at the corner, and within 1 dB up to an eighth of the sample rate and 30 dB of loss. Real tones are tried at a few corners.
 - A cut doesn't hold back a repeat's start, or touch the dry signal, a first echo or sound on sound. Turning one makes no click.
 - Repeats fade to exact silence at up to 99.8% feedback on a steady tape, with the cuts at the ends of their range and with generated feeds, cuts and speeds. The exception is the offset above, with both cuts off. With the feeds and cuts untouched, repeats also fade at 95% while a motor with an inertia of 128 is shaken. A runaway levels off.
