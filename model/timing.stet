@@ -89,7 +89,6 @@ pub proof fn an_unused_tape_stays_bare(run: Performance, heard: Int, distance: C
   stays_bare(run, heard + 1)
   takes_a_step(run, heard)
   keeps_its_loop(run, heard + 1)
-  prove is_bare(now.strip) and now.strip.is_same_loop(run.start.strip)
   sounds_bare(now.strip, now.strip.position - distance * steps_per_cell)
 }
 

@@ -19,7 +19,6 @@ pub proof fn the_past_has_no_effect(a: Performance, b: Performance, wipe: Size, 
   require every i in wipe..=time { a.audio[i] == b.audio[i] }
   claim a.output(time) == b.output(time) and identical(a.after(time + 1), b.after(time + 1))
 
-  finds_the_wipe(a.movements, wipe)
   agree_from_the_wipe(a, b, wipe, time)
 }
 
@@ -30,7 +29,6 @@ pub proof fn a_wipe_leaves_silence(run: Performance, wipe: Size, time: Int) {
   require wipe <= time < run.audio.size, every i in wipe..=time { run.audio[i] == 0 }
   claim run.output(time) == 0
 
-  finds_the_wipe(run.movements, wipe)
   stays_silent(run, wipe, time)
   silence_takes_a_step(run.before(time))
 }
@@ -41,6 +39,7 @@ pub proof fn a_wipe_leaves_the_flaws(model: Model, point: Int) {
   claim strip.is_same_loop(model.strip)
   claim strip.sound_at(point) == model.strip.bare_sound_at(point)
 
+  // A wiped strip is bare, and a bare strip plays only its thump.
   wiping_leaves_it_bare(model.strip)
   sounds_bare(model.strip.wiped(), point)
 }

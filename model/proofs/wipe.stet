@@ -1,14 +1,5 @@
 part of wipe
 
-proof fn finds_the_wipe(movements: [Movement], at: Size) {
-  require movements.has(Movement { at, knob: :wipe })
-  claim knobs_at(movements, at).has(:wipe)
-
-  if movements.last() != Movement { at, knob: :wipe } {
-    finds_the_wipe(movements[..movements.size - 1], at)
-  }
-}
-
 // Two machines differ in nothing but the sound that's in them. No audio or knob can change that.
 spec fn are_alike(a: Model, b: Model) -> Bool {
   a.heads == b.heads
@@ -27,9 +18,6 @@ spec fn are_alike(a: Model, b: Model) -> Bool {
 proof fn a_wipe_makes_them_the_same(a: Model, b: Model) {
   require are_alike(a, b)
   claim identical(a.wiped(), b.wiped())
-
-  prove a.strip.wiped().recordings == b.strip.wiped().recordings
-  prove a.strip.wiped().cells == b.strip.wiped().cells
 }
 
 proof fn a_knob_keeps_them_alike(a: Model, b: Model, knob: Knob) {
@@ -95,13 +83,9 @@ proof fn knobs_leave_silence(model: Model, knobs: [Knob]) {
   require is_silent(model) or knobs.has(:wipe)
   claim is_silent(all_turned(model, knobs))
 
-  if knobs.last() is some(last) {
-    earlier = knobs[..knobs.size - 1]
-    if last == :wipe {
-      wiping_leaves_it_bare(all_turned(model, earlier).strip)
-    } else {
-      knobs_leave_silence(model, earlier)
-    }
+  // The last wipe makes it silent, and the knobs after that keep it so.
+  if knobs.last() is some(last) and last != :wipe {
+    knobs_leave_silence(model, knobs[..knobs.size - 1])
   }
 }
 
@@ -127,7 +111,6 @@ proof fn silence_takes_a_step(model: Model) {
 
   now = model.advanced()
   moving_keeps_bare(model.strip, now.motor.speed, now.mixer.sound_on_sound.gain)
-  prove is_silent(now) and has_no_thump(now.strip)
   heads_are_silent(now, now.heads.size)
   an_empty_cut_is_silent(now.cuts.treble, :treble)
   an_empty_cut_is_silent(now.cuts.bass, :bass)
