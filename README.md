@@ -125,31 +125,35 @@ The first beep would have come again at 36,000 and 48,000. A wipe is done once, 
 - **A very slow plan may not be heard.** The heads fade out below a 64th of full speed. If your `SpeedRange` goes lower, a plan's echoes can be quiet or silent, or peak more than a sample off, and the plan doesn't say so.
 - **Sound on sound builds up with feedback.** The two add, so with each at 60%, a quiet sound grows until the tape clips.
 - **Repeats are only sure to fade at up to 99.8% feedback.** Above that, some pitches can grow slowly.
-- **With both cuts off, a small offset can stay on the tape.** With several heads feeding back, at speeds such as 3/4, rounding can hold the output off zero for good, by up to about 2% of full scale in our trials. Either cut stops that, and `:bass_cut(8)` changes the sound least.
+- **With both cuts off, an offset can stay on the tape.** With several heads feeding back, at speeds such as 3/4, rounding can hold the output off zero for good, and more heads hold more: in our trials, up to 3% of full scale with 8 heads, 6% with 16 and 31% with 256. Either cut stops that, and `:bass_cut(8)` changes the sound least.
 
 ## What's proved
-These hold for any layout, audio, knob movements and wipes.
+These hold for any layout, audio, knob movements and wipes, unless they say otherwise.
 
 **Processing**
 - Block sizes never change an output sample, or what the machine does next (proved.stet).
 - The output is exactly that of an ideal machine, in model/, which takes one sample at a time and has an endless tape and numbers of any size. So nothing wraps.
-- `Machine`, `process` and `turn` never panic, given the memory for the tape. The proof rests on a limit for each weight of the resampling kernel and for each cut's tuning, which is checked as the package is built.
-- `process` and `turn` never allocate or free, and `process` always ends. It refuses movements exactly when one is out of order, outside the block or for a missing head, and then changes nothing.
+- `Machine`, `process` and `turn` never panic, given the memory for the tape. That relies on limits on the resampling and filter tables, which are checked as the package is built.
+- `process` and `turn` never allocate or free, and `process` always ends.
+- `process` refuses a block exactly when a movement is out of order, outside the block or for a missing head. It then changes nothing.
 - The record amplifier is clean up to half of full scale, and never puts out more than three quarters.
 
 **The tape** (model/timing.stet)
 - In each sample the motor takes one step, and the tape moves by exactly the motor's speed, even where the loop comes around.
-- A head is centered on the point where a sample was recorded just when the tape has traveled that head's distance, whatever the motor did on the way. That the echo *peaks* there depends on the kernel's shape, which is only tested.
-- A head plays nothing but the splice's thump, from the first lap on, unless a sound or a repeat was recorded within 32 cells of the point that's under it. That's for a machine that has never had sound on sound, which brings sounds around again on each lap.
-- Running the tape doesn't change it. Until something is recorded, a head plays just the same thump on each lap, with any sound on sound.
-- Every worn patch and the splice mark their own cells of the loop, on each lap, and no others. With no sound on sound, a cell holds what was recorded on it, as far as its flaws allow, until it has passed every head or the tape is wiped.
+- The point where a sample was recorded is under a head just when the tape has traveled that head's distance, whatever the motor did on the way. That the echo *peaks* then is only tested.
+- The splice and each worn patch mark the same cells of the loop on every lap, and no others.
+- Running a blank tape doesn't change it. Until something is recorded, a head plays only the splice's thump, the same on each lap.
+- No echo comes at another time. A head plays only the splice's thump, unless a sound or a repeat was recorded within 32 cells of the point that's under it.
+- Running the tape doesn't change a recording. A cell holds what was recorded on it, less what its flaws took, until it has passed every head or is wiped.
+
+The last two are proved only for a machine that has never had sound on sound. With it, sounds come around again on each lap, and the splice and the worn patches take their loss from them again each time.
 
 **The feedback section** (model/feedback.stet)
-- If no feed or cut is ever touched, what's fed back is exactly the heads at their levels, with the feedback shared by those levels, as it was before there were feeds.
+- If no feed or cut is ever touched, each head feeds back at the level that it's heard at. Levels that add up to more than `unity` share the feedback.
 - However the feeds are set, all the heads together feed back no more than the feedback times the loudest of them. That's before the cuts.
 - A feed that's left to follow is equal to its head's level from 512 samples on, even if the level keeps moving.
 - From 1,024 samples after a cut was last turned, only its new filter is heard, and a cut that's off changes nothing. At the lowest corners that filter is still settling then, with a time constant of 652 samples at a corner of 8.
-- With nothing coming in, what a cut's filter holds shrinks in every sample, until it's exactly silent. That the whole loop fades is only tested.
+- A cut can't ring on by itself: with nothing coming in, it dies away to exact silence. That the repeats fade is only tested.
 
 **A wipe** (model/wipe.stet)
 - Nothing that was played before a wipe has any effect on the output from the wipe on.
@@ -158,17 +162,18 @@ These hold for any layout, audio, knob movements and wipes.
 - Two wipes in a row do what one does, and no other knob changes what's on the tape.
 
 **The motor**
-- It never moves away from the knob or past it. If the knob is left alone, it ends at exactly that speed.
-- At an inertia of 128 or more, it makes 63% of any change in `inertia` samples, up or down. That's to the nearest percent, and to within 2 of the 16,777,216 steps of speed. A lighter motor makes at least as much.
+- Its speed never moves away from the knob's setting, or past it. If the knob is left alone, it ends at exactly that speed.
+- At an inertia of 128 or more, it makes 63% of any change in `inertia` samples, up or down. That's to the nearest percent, give or take 2 of the 16,777,216 steps of speed. A lighter motor makes at least as much.
 
 **Plans**
-- A plan from `plan_rhythm` keeps to your speeds, and has the smallest worst error, in whole samples, of any of those speeds and any choice of heads taken in order. A tie goes to the heads that let the tape run fastest, and then to those with the least error in total at the plan's speed.
-- Each delay and error that it states is that of the first sample by which the tape has reached the head, on a machine that's up to speed and is left alone.
+- A plan keeps to your speeds, and gives each beat a head of its own, in order. No other such plan has a smaller worst error, in whole samples.
+- A tie goes to the heads that let the tape run fastest, and then to those with the least error in total at the plan's speed. The speed isn't chosen for the total, so a slightly different one may bring some beats closer.
+- A plan states each delay and error truly: the delay is the first sample by which the tape has reached the head. That's on a machine that's up to speed and is left alone.
 - A machine that's built with `knobs_for` is at the plan's speed, with just the plan's heads heard. Those knobs include no feed or cut.
-- Every rhythm that's in order, and has from one beat to as many as there are heads, gets a plan, without a panic.
+- `plan_rhythm` never panics. It refuses a rhythm only if it's empty, is out of order or has more beats than there are heads.
 
 ## What's only tested
-The ideal machine shares the real one's kernel, its cuts' tunings, the curves of its amplifier and of the fade at a crawl, and its knobs' first settings. So how it sounds is left to tests.
+How the machine sounds is left to tests. The ideal machine shares the real one's resampling and filter tables, its amplifier's curve, its fade at a crawl and its knobs' first settings, so a mistake in those would be in both.
 - The output is exactly that of a second, plain model that shares no code. That's tried with every knob moving, with and without wipes, on small loops and on a studio's loop with six heads, and with the knobs still on 2,048 heads.
 - An echo peaks within a sample of its tape reaching the head, at a steady or a changing speed, and so a plan's errors are the ones that you hear. That's down to a 64th of full speed. The first machine above is among those tried, as is one with a dozen heads on three seconds of tape.
 - Pitch bends with speed, and the splice and the patches are heard at the right times and depths.
