@@ -29,7 +29,7 @@ None.
 - With a corner c, the treble cut multiplies a tone f by 1/√(1 + (f/c)²), and the bass cut by 1/√(1 + (c/f)²). That holds within 0.3 dB at the corner, and within 1 dB for tones up to an eighth of the sample rate that lose less than 30 dB.
 - A cut that's on also takes one unit of 16-bit audio off each repeat, so that rounding can't keep it going.
 - A cut may smear a repeat's tail, but doesn't hold back its start. The cuts come after the feedback knob, so a tail dies away by itself when the feedback is turned down.
-- A cut that's turned fades to its new setting over 512 samples, once any fade that's under way has ended. So it makes no click, and takes full effect within 1,024 samples. From then on, a cut that's off changes nothing.
+- A cut that's turned fades to its new setting over 512 samples, once any fade that's under way has ended. So it makes no click, and within 1,024 samples only its new setting is heard. From then on, a cut that's off changes nothing. At the lowest corners, a cut is still settling then.
 - Flaws affect sound as it's recorded, so every head hears the same dropout. The tape doesn't wear any further with use, and the splice's thump is the same on every lap, from the first.
 - A wipe takes all of the recorded sound off the tape at once, with no fade, at any speed and any settings. That includes the sound that's still under the record head or ringing in a cut.
 - A wipe comes just before its sample, so that sample's input is recorded as usual. It's done once, and two at the same sample do what one does. A wipe in a block that's refused isn't made.

@@ -122,6 +122,7 @@ The first beep would have come again at 36,000 and 48,000. A wipe is done once, 
 ## Watch out for
 - **A wipe has no fade.** An echo that's sounding is cut off there, which can click.
 - **A light motor clicks.** A jump from full speed to a quarter records a click of 32% of the signal at an inertia of 1, 5% at 10 and 0.5% at 100. At 1, repeated jumps can make 95% feedback run away. Use 128 or more if the speed will be played.
+- **Turning dozens of heads off together can click in the repeats.** The heads that are left take over their share of the feedback in the last few samples of the glide.
 - **A very slow plan may not be heard.** The heads fade out below a 64th of full speed. If your `SpeedRange` goes lower, a plan's echoes can be quiet or silent, or peak more than a sample off, and the plan doesn't say so.
 - **Sound on sound builds up with feedback.** The two add, so with each at 60%, a quiet sound grows until the tape clips.
 - **Repeats are only sure to fade at up to 99.8% feedback.** Above that, some pitches can grow slowly.
