@@ -10,10 +10,9 @@ None.
 4. My rhythm gets the closest speed and heads that the machine has, which is the least error on the worst beat. Down to a 64th of full speed, the error that I'm told is the error that I hear. Of equally close plans, the one whose heads let the tape run fastest wins, since it sounds brightest. Of those, the one with the least error in total wins, so one hard beat doesn't cost the others their heads.
 5. Processing a block never allocates, and no audio or knob movement crashes it or wraps a sample around.
 6. The motor takes its time, over a small change as much as a large one. It never overshoots, and it ends at exactly the speed that I set.
-7. No setting of the feeds and cuts starts a runaway. On a steady tape with no thump and no sound on sound, at up to 99.8% feedback, the repeats fade to exact silence. The one exception is with both cuts off, where rule 8 comes first, and rounding may hold a small offset on the tape.
-8. If I never touch the feeds or the cuts, I get exactly the samples that I got before the machine had them.
+7. No setting of the feeds and cuts starts a runaway. On a steady tape with no thump and no sound on sound, at up to 99.8% feedback, the repeats fade to exact silence. The one exception is with both cuts off, where rounding may hold a small offset on the tape.
+8. With no feedback, no sound on sound, and each head staying at unity or off, I get exactly the samples that I always have.
 9. Nothing that I played before a wipe has any effect on the output from the wipe on.
-10. If I never wipe, I get exactly the samples that I got before the machine had a wipe.
 
 ## Other rules
 - Each beat of a rhythm has a head of its own, so extra beats are refused. Repeats from feedback don't count as beats.

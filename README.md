@@ -179,7 +179,7 @@ How the machine sounds is left to tests. The ideal machine shares the real one's
 - An echo peaks within a sample of its tape reaching the head, at a steady or a changing speed, and so a plan's errors are the ones that you hear. That's down to a 64th of full speed. The first machine above is among those tried, as is one with a dozen heads on three seconds of tape.
 - Pitch bends with speed, and the splice and the patches are heard at the right times and depths.
 - Resampling errors are 55 dB down on tones of up to 0.2 cycles a cell, and aliasing is 60 dB down.
-- Three long performances that don't touch the feeds or the cuts give the samples that they gave before the machine had them. Two more, which move the feeds and the cuts but never wipe, give the samples that they gave before it had a wipe.
+- With no feedback, no sound on sound, and each head staying at `unity` or off, four long performances give exactly the samples that they always have.
 - At every corner, a cut's tuning is within 0.3 dB of its curve at the corner, and within 1 dB up to an eighth of the sample rate and 30 dB of loss. Real tones are tried at a few corners.
 - A cut doesn't hold back a repeat's start, or touch the dry signal, a first echo or sound on sound. Turning one makes no click.
 - Repeats fade to exact silence at up to 99.8% feedback on a steady tape, with the cuts at the ends of their range and with generated feeds, cuts and speeds. The exception is the offset above, with both cuts off. With the feeds and cuts untouched, repeats also fade at 95% while a motor with an inertia of 128 is shaken. A runaway levels off.

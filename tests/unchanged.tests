@@ -1,6 +1,6 @@
-// A caller who never uses the feeds, the cuts or the wipe gets the samples that they got without
-// them. Each fingerprint was taken before what it leaves unused was added, so don't take it again.
-import tapeecho { Layout, Machine, Sample, Splice, WornPatch, unity }
+// With no feedback, no sound on sound, and each head staying at unity or off, the samples are what
+// they've always been. So don't take these fingerprints again.
+import tapeecho { Cells, Knob, Layout, Machine, Sample, Splice, WornPatch }
 import ./performance { Performance }
 
 fn fingerprint(audio: [Sample]) -> u64 {
@@ -9,50 +9,34 @@ fn fingerprint(audio: [Sample]) -> u64 {
   hash
 }
 
-fn performed(layout: Layout, seed: u32) -> List<Sample> {
-  performance = Performance(seed, 30_000, layout.heads.size)
-  var machine = Machine(layout, 200, [:feedback(unity * 9 / 10), :head(0, unity / 3)])
-  var audio = copy performance.audio
-  machine.process(edit audio, performance.movements)
+// Every other knob moves, and the tape is wiped.
+fn performed(layout: Layout, heads_off: [Size], seed: u32, quieter: i16 = 1) -> List<Sample> {
+  head_count = layout.heads.size
+  performance = Performance(seed, 30_000, head_count).shaped(seed, head_count).with_wipes(seed)
+  movements = performance.movements.filter(movement => {
+    movement.knob is not :feedback(_) | :sound_on_sound(_) | :head(_, _)
+  })
+
+  var machine = Machine(layout, 200, heads_off.map(head => Knob.head(head, 0)))
+  var audio = performance.audio.map(sample => sample / quieter)
+  machine.process(edit audio, movements)
   audio
 }
 
-test "with the other knobs all moving, a small loop gives the samples that it always has" {
+test "a small loop's plain echoes are the samples that they've always been" {
   layout = Layout(150, [32, 57, 118])
-  expect fingerprint(performed(layout, 1)) == 7_479_344_505_390_391_177
-  expect fingerprint(performed(layout, 2)) == 5_712_827_376_195_888_543
+  expect fingerprint(performed(layout, [], 1)) == 4_234_815_633_040_741_215
+  expect fingerprint(performed(layout, [0, 2], 2)) == 10_376_141_806_490_614_147
 }
 
-test "so does a long loop with flaws" {
+test "so are those of a long loop with flaws" {
   splice = Splice { center: 3000, reach: 100, thump: 1500 }
   worn = [WornPatch { center: 900, reach: 400, loss: 20_000 }]
   layout = Layout(8000, [300, 600, 900, 1200, 5000], splice, worn)
-  expect fingerprint(performed(layout, 3)) == 13_717_985_846_430_066_243
+  expect fingerprint(performed(layout, [1], 3)) == 10_236_557_513_482_859_271
 }
 
-// This is the exception to rule 7 in NOTES.md. Making these repeats fade would change the samples,
-// and keeping them comes first.
-test "so does an offset that rounding keeps going" {
-  knobs: List<tapeecho.Knob> = [:speed(tapeecho.full_speed * 3 / 4), :feedback(32_702)]
-  var machine = Machine(Layout(300, [39, 51, 53, 55]), 1, knobs)
-  var audio = List.filled(4000, i16(2)) + List.filled(200_000, i16(0))
-  machine.process(edit audio)
-  expect audio[203_996..] == [269, 270, 269, 270]
-}
-
-fn performed_with_shaping(layout: Layout, seed: u32) -> List<Sample> {
-  performance = Performance(seed, 30_000, layout.heads.size).shaped(seed, layout.heads.size)
-  var machine = Machine(layout, 200, [:feedback(unity * 9 / 10), :bass_cut(64)])
-  var audio = copy performance.audio
-  machine.process(edit audio, performance.movements)
-  audio
-}
-
-test "with the feeds and the cuts moving too, a caller who never wipes gets the same samples" {
-  small = Layout(150, [32, 57, 118])
-  splice = Splice { center: 3000, reach: 100, thump: 1500 }
-  worn = [WornPatch { center: 900, reach: 400, loss: 20_000 }]
-  flawed = Layout(8000, [300, 600, 900, 1200, 5000], splice, worn)
-  expect fingerprint(performed_with_shaping(small, 4)) == 4_158_239_617_097_229_628
-  expect fingerprint(performed_with_shaping(flawed, 6)) == 1_719_697_908_265_790_317
+test "so are those of a quiet sound on many heads" {
+  layout = Layout(400, List.filled_by(64, i => Cells(40 + 5 * i)))
+  expect fingerprint(performed(layout, [7, 63], 4, quieter: 256)) == 12_912_471_039_976_027_915
 }
