@@ -1,8 +1,8 @@
 // The splice and the worn patches, as they're heard.
-import tapeecho { Layout, Machine, Sample, Splice, WornPatch, full_speed, unity }
-import ./signals { click, echo_only, peak, peak_time, played, silence }
+import tapeecho { Layout, Level, Machine, Sample, Splice, WornPatch, full_speed, unity }
+import ./signals { click, echo_only, peak, peak_time, played, silence, tone }
 
-fn steady(size: Size) -> List<Sample> { List.filled(size, i16(16_000)) }
+fn steady(size: Size, level: Sample = 16_000) -> List<Sample> { List.filled(size, level) }
 
 test "the splice thumps past each head in turn, once in each lap" {
   slowdown = each(1, 3)
@@ -65,4 +65,39 @@ test "a repeat that lands on the splice is lost, and so are those that would fol
   output = played(edit machine, click(900))
   expect peak_time(output[150..]) == 50 and output[200] > 10_000
   expect peak(output[250..]) < 50
+}
+
+fn with_patch(loss: Level) -> Layout {
+  Layout(48_000, [12_000], worn: [WornPatch { center: 24_000, reach: 4000, loss }])
+}
+
+// Plays the audio and then silence, with sound on sound, and returns the output of each lap.
+fn laps(layout: Layout, kept: Level, audio: [Sample], count: Size) -> List<List<Sample>> {
+  var machine = Machine(layout, 1, [:dry(0), :sound_on_sound(kept)])
+  input = audio + silence(count * layout.length - audio.size)
+  List.filled_by(count, lap => played(edit machine, input[lap * layout.length..][..layout.length]))
+}
+
+test "a held loop doesn't crumble on a worn patch" {
+  set_time_limit(120s)
+  for lap in laps(with_patch(3276), unity, tone(48_000, 48, 8000), 30) {
+    expect (peak(lap[35_976..36_024]) - 7200).abs() <= 5
+    expect (peak(lap[19_976..20_024]) - 8000).abs() <= 5
+  }
+}
+
+test "nor does the splice's dropout widen" {
+  set_time_limit(120s)
+  layout = Layout(48_000, [12_000], Splice { center: 24_000, reach: 1000 })
+  for lap in laps(layout, unity, steady(48_000, 8000), 30) {
+    expect lap[30_000..42_000].count(sample => sample < 4000) == 1001
+  }
+}
+
+test "new sound over a held loop takes the patch's loss, and the old loses what the knob takes" {
+  (kept, levels): (Level, List<Sample>) =
+    each((unity, [4000, 6000, 6000, 6000, 6000]), (unity / 2, [4000, 4000, 2000, 1000, 500]))
+
+  audio = steady(48_000, 8000) + steady(48_000, 4000)
+  expect laps(with_patch(unity / 2), kept, audio, 5).map(lap => lap[36_000]) == levels
 }
