@@ -5,7 +5,7 @@ import ../mechanism/units { Cells, Speed, steps_per_cell }
 import ../tapeecho { Movement }
 import ./model { Model }
 import ./performance { Performance, all_turned, knobs_at }
-import ./strip { Recording, Strip, cell_of, deposit, on_loop, weight }
+import ./strip { Recording, Strip, amplified, cell_of, deposit, limited, on_loop, weight }
 
 part proofs/timing
 
@@ -106,6 +106,29 @@ pub proof fn cells_hold_their_recordings(run: Performance, count: Int) {
     moving_keeps_cells(strip, now.motor.speed)
     recording_keeps_cells(now.strip, now.drive(run.audio[count - 1]), now.motor.speed)
   }
+}
+
+// Whatever a cell's flaws, what it carries over from the last lap loses only what the sound on
+// sound knob takes. New sound adds what it would to an erased cell, unless the tape clips.
+pub proof fn a_flaw_takes_its_loss_once(run: Performance, time: Int) {
+  require 0 <= time < run.audio.size
+
+  spec was = run.before(time).strip
+  spec next = run.after(time + 1).strip
+  spec cell = was.next_cell()
+  spec last_lap = was.cell(cell - was.length) - was.bare_cell(cell)
+  spec carried = amplified(last_lap, during(run, time).mixer.sound_on_sound.gain)
+  spec fresh = was.finished(cell, kept: 0)
+  claim was.cells.is_prefix_of(next.cells)
+  claim if next.next_cell() > cell and deposit(was.recordings, cell) == 0 {
+    next.cell(cell) == limited(was.bare_cell(cell) + carried)
+  }
+
+  claim if next.next_cell() > cell and -32_768 < fresh < 32_767 {
+    next.cell(cell) == limited(fresh + carried)
+  }
+
+  takes_a_step(run, time)
 }
 
 // Once the motor is up to speed, the tape first reaches a head at the delay that a plan states.
