@@ -13,6 +13,7 @@ None.
 7. No setting of the feeds and cuts starts a runaway. On a steady tape with no thump and no sound on sound, at up to 99.8% feedback, the repeats fade to exact silence. The one exception is with both cuts off, where rounding may hold a small offset on the tape.
 8. With no feedback, no sound on sound, and each head staying at unity or off, I get exactly the samples that I always have.
 9. Nothing that I played before a wipe has any effect on the output from the wipe on.
+10. A flaw takes its loss from a sound once, as it's recorded, however many laps I keep it. What's carried over from the last lap loses only what the sound on sound knob takes.
 
 ## Other rules
 - Each beat of a rhythm has a head of its own, so extra beats are refused. Repeats from feedback don't count as beats.

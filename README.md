@@ -147,7 +147,8 @@ These hold for any layout, audio, knob movements and wipes, unless they say othe
 - No echo comes at another time. A head plays only the splice's thump, unless a sound or a repeat was recorded within 32 cells of the point that's under it.
 - Running the tape doesn't change a recording. A cell holds what was recorded on it, less what its flaws took, until it has passed every head or is wiped.
 
-The last two are proved only for a machine that has never had sound on sound. With it, sounds come around again on each lap, and the splice and the worn patches take their loss from them again each time.
+The last two are proved only for a machine that has never had sound on sound. With it, sounds come around again on each lap, and this holds:
+- Whatever a cell's flaws, what it carries over from the last lap loses only what the sound on sound knob takes. New sound adds what it would to an erased cell, unless the tape clips.
 
 **The feedback section** (model/feedback.stet)
 - If no feed or cut is ever touched, each head feeds back at the level that it's heard at. Levels that add up to more than `unity` share the feedback.

@@ -185,7 +185,7 @@ inline fn Tape.pass(edit self, motion: Motion, edit head: RecordHead, kept: Narr
 
     // Only the sound is kept. The thump is added afresh, so it would build up from lap to lap.
     last_lap = i32(@cells[cell]) - coating.thump
-    recorded = clipped(coating.hold(head.release() + scaled(last_lap, kept)))
+    recorded = clipped(coating.hold(head.release()) + scaled(last_lap, kept))
     prove cell == on_loop(before.next_cell(), @transport.length) by {
       looks_back(before.cells.size + 1, 16, @transport.length)
     }

@@ -107,6 +107,8 @@ pub spec fn level_at(length: Int, splice: Splice?, worn: [WornPatch], cell: Int)
 }
 
 pub spec fn thump_at(length: Int, splice: Splice?, cell: Int) -> Int {
+  claim -32_768 <= result <= 32_767
+
   joint = splice else return 0
   joint.thump * depth_at(length, joint.center, joint.reach, cell) / unity
 }
@@ -125,6 +127,7 @@ spec fn depth_at(length: Int, center: Int, reach: Cells, cell: Int) -> Int {
   opaque
 
   // A flaw is worst at its center, and leaves the tape beyond its reach alone.
+  claim 0 <= result <= unity
   claim if cell == center and length > 0 { result == unity }
   claim if offset_of(length, center, cell).abs() > reach { result == 0 }
 

@@ -94,15 +94,15 @@ pub spec fn Strip.cell(self, cell: Int) -> Sample { @cells.get(cell + 15) else @
 // The cell that will be the next to leave the record head.
 pub spec fn Strip.next_cell(self) -> Int { @cells.size - 15 }
 
-// A cell holds its recordings and what's kept of the last lap's sound, as far as its flaws let it.
+// A cell holds its recordings, as far as its flaws let it, and what's kept of the last lap's sound.
 pub spec fn Strip.finished(self, cell: Int, kept: Int) -> Sample {
   opaque
 
   last_lap = @cell(cell - @length) - @bare_cell(cell)
-  signal = rounded(deposit(@recordings, cell)) + amplified(last_lap, kept)
   place = on_loop(cell, @length)
   level = level_at(@length, @splice, @worn, place)
-  limited(amplified(signal, level) + thump_at(@length, @splice, place))
+  fresh = amplified(rounded(deposit(@recordings, cell)), level)
+  limited(fresh + amplified(last_lap, kept) + thump_at(@length, @splice, place))
 }
 
 // The total of what these recordings put in one cell.

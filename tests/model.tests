@@ -182,7 +182,7 @@ fn Model.tick(edit self, input: Int) -> Int {
     fresh = unweighted(@history.sum(((position, dose)) => dose * weight(position, newest)))
     last_lap = @cell(newest - @layout.length) - after_wear(@layout, newest, 0)
     left_over = @through(sound_on_sound, last_lap)
-    @cells[newest] = after_wear(@layout, newest, fresh + left_over).clamp(-32_768, 32_767)
+    @cells[newest] = (after_wear(@layout, newest, fresh) + left_over).clamp(-32_768, 32_767)
     @history.retain(((position, _)) => position / cell_steps + 16 > newest)
   }
 
