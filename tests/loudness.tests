@@ -1,0 +1,36 @@
+// However many heads share the sound or the feedback, it's as loud as the knobs say.
+import tapeecho { Cells, Gain, Knob, Layout, Level, Machine, Sample, unity }
+import ./signals { peak, played, silence, tone }
+
+test "many quiet heads in phase add up to the whole tone" {
+  set_time_limit(120s)
+  (count, height) = each((64, 50), (256, 200), (2048, 8000))
+  layout = Layout(48 * count + 3000, List.filled_by(count, i => Cells(960 + 48 * i)))
+  var machine = Machine(layout, 1, List.filled_by(count, head => Knob.head(head, 0)) + [:dry(0)])
+
+  // A head that's off takes no time, so they're turned up once the tone is under nearly all.
+  _ = played(edit machine, tone(48 * count, 48, height))
+  for head in 0..count { machine.turn(:head(head, unity / count)) }
+  output = played(edit machine, tone(2000, 48, height))
+  expect (peak(output[1476..1524]) - height).abs() <= 5
+}
+
+// The first repeat of a steady level, from heads that are side by side and have these feeds. Only
+// the first head is heard.
+fn first_repeat(nearest: Cells, feeds: [Level], feedback: Gain, level: Sample) -> Int {
+  layout = Layout(nearest * 10 / 3, List.filled_by(feeds.size, i => Cells(nearest + i)))
+  var knobs: List<Knob> = [:dry(0), :feedback(feedback)]
+  for head, feed in feeds {
+    knobs += [:feed(head, :level(feed)), :head(head, if head == 0 { unity } else { 0 })]
+  }
+
+  var machine = Machine(layout, 1, knobs)
+  _ = played(edit machine, List.filled(nearest * 5 / 6, level))
+  _ = played(edit machine, silence(nearest * 7 / 4))
+  played(edit machine, silence(1))[0]
+}
+
+test "many low feeds add up to the whole repeat" {
+  set_time_limit(120s)
+  expect (first_repeat(6000, List.filled(2048, Level(16)), unity / 2, 2000) - 1000).abs() <= 5
+}
