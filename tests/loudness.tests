@@ -1,4 +1,5 @@
 // However many heads share the sound or the feedback, it's as loud as the knobs say.
+import random
 import tapeecho { Cells, Gain, Knob, Layout, Level, Machine, Sample, unity }
 import ./signals { peak, played, silence, tone }
 
@@ -33,4 +34,27 @@ fn first_repeat(nearest: Cells, feeds: [Level], feedback: Gain, level: Sample) -
 test "many low feeds add up to the whole repeat" {
   set_time_limit(120s)
   expect (first_repeat(6000, List.filled(2048, Level(16)), unity / 2, 2000) - 1000).abs() <= 5
+}
+
+type HeadCount = Int where 1 <= it <= 64
+
+// Nothing clips, even with the heads at four times unity or the feedback at its top.
+type CleanLevel = i16 where -8000 <= it <= 8000
+
+fn any_levels(seed: u32, count: HeadCount, most: Level) -> List<Level> {
+  var rng = random.new(seed)
+  List.filled_by(count, _ => Level(rng.below(most + 1)))
+}
+
+test "an echo is as loud as any heads' levels say" (
+  seed: u32,
+  count: HeadCount,
+  level: CleanLevel,
+) {
+  levels = any_levels(seed, count, min(4 * unity / count, unity))
+  layout = Layout(200, List.filled_by(count, i => Cells(32 + i)))
+  knobs = List.filled_by(count, head => Knob.head(head, levels[head]))
+  var machine = Machine(layout, 1, knobs + [:dry(0)])
+  echo = played(edit machine, List.filled(150, i16(level)))[149]
+  expect (echo - level * levels.sum() / unity).abs() <= 1
 }

@@ -1,0 +1,38 @@
+// How loud the echoes and the repeats are, however many heads share them. These are laws of the
+// ideal machine, and so of the real one. Each compares it with exact arithmetic on the knobs.
+import ../mechanism/circuit { pickup_level }
+import ../mechanism/units { Sample, unity }
+import ./model { Model }
+import ./strip { limited }
+
+pub proof fn echoes_are_as_loud_as_the_knobs_say(model: Model, input: Sample) {
+  spec now = model.advanced()
+  spec dry = input * now.mixer.dry.gain / unity
+  spec echo = heard(now, now.heads.size) * pickup_level(now.motor.speed) * now.mixer.echo.gain
+    / (unity * unity * unity)
+
+  claim (Int(model.output(input)) - limited(dry + echo)).abs() <= 4
+}
+
+pub proof fn repeats_are_as_loud_as_the_knobs_say(now: Model) {
+  require now.total_feed(now.heads.size) <= unity
+
+  spec repeat = fed(now, now.heads.size) * pickup_level(now.motor.speed) * now.mixer.feedback.gain
+    / (unity * unity * unity)
+
+  claim (now.repeat() - repeat).abs() <= 4
+}
+
+// The total of each head's sound times its level, for the first few heads.
+pub spec fn heard(now: Model, count: Int) -> Int {
+  range_list(0, count).sum(head => {
+    now.sound(now.heads.get(head) else 0) * (now.mixer.heads.get(head)?.level.gain else 0)
+  })
+}
+
+// The same for their feeds.
+pub spec fn fed(now: Model, count: Int) -> Int {
+  range_list(0, count).sum(head => {
+    now.sound(now.heads.get(head) else 0) * (now.mixer.heads.get(head)?.feed else 0)
+  })
+}
