@@ -17,15 +17,20 @@ import ./units {
 
 part proofs/batch
 
+// The total of each head's signal times a gain. It's kept whole until every head is in, since
+// rounding each head's share would lose a sound that's spread over many.
+type Mix = Int where -(1 << 43) <= it <= 1 << 43
+
 // The arrays are scratch space. Nothing in them lasts from one batch to the next.
 pub type Batch {
   pub readonly limit: BatchSize,
   pub readonly distances: List<Cells>,
   motions: [Motion; max_batch],
-  echoes: [Signal; max_batch] = [0; max_batch],
-  returns: [Signal; max_batch] = [0; max_batch],
+  sounds: [Mix; max_batch] = [0; max_batch],
+  returns: [Mix; max_batch] = [0; max_batch],
   feeds: [i32; max_batch] = [0; max_batch],
   pickups: [NarrowGain; max_batch] = [0; max_batch],
+  echoes: [Signal; max_batch] = [0; max_batch],
   repeats: [Filtered; max_batch] = [0; max_batch],
   drives: [Drive; max_batch] = [0; max_batch],
   picked: [HeadSignal; max_batch] = [0; max_batch],
@@ -82,21 +87,21 @@ pub fn Batch.run(
   tape.roll(edit motor, edit @motions[..size], mixer.sound_on_sound)
   prove identical(tape.strip, model.advanced().strip)
 
-  @echoes[..size].fill(0)
+  @sounds[..size].fill(0)
   @returns[..size].fill(0)
   @feeds[..size].fill(0)
   for head, channel in mixer.heads {
     invariant @has_played(model, audio, head)
     invariant every i in 0..size {
-      Int(@echoes[i]).abs() <= head << 17
-        and Int(@returns[i]).abs() <= head << 17
+      @sounds[i].abs() <= head << 32
+        and @returns[i].abs() <= head << 32
         and 0 <= @feeds[i] <= head * unity
     }
 
     prove every i in 0..size {
       (now, sound) = (during(model, audio, i), tape.sound(@motions[i], @distances[head]))
-      now.total_sound(head + 1) == @echoes[i] + amplified(sound, channel.level.at(i))
-        and now.total_return(head + 1) == @returns[i] + amplified(sound, channel.feed_at(i))
+      now.total_sound(head + 1) == @sounds[i] + sound * channel.level.at(i)
+        and now.total_return(head + 1) == @returns[i] + sound * channel.feed_at(i)
         and now.total_feed(head + 1) == @feeds[i] + channel.feed_at(i)
     } by {
       head_plays_as_model(model, audio, tape, @motions[..size], head, i)
@@ -138,18 +143,18 @@ simd fn Batch.play(edit self, tape: Tape, distance: Cells, channel: Channel, siz
   proved require distance + head_width <= tape.transport.length and channel.never_boosts()
   proved require every i in 0..size { @motions[i].transport.length == tape.transport.length }
   proved require every i in 0..size {
-    Int(@echoes[i]).abs() <= (max_heads - 1) << 17
-      and Int(@returns[i]).abs() <= (max_heads - 1) << 17
+    @sounds[i].abs() <= (max_heads - 1) << 32
+      and @returns[i].abs() <= (max_heads - 1) << 32
       and @feeds[i] < max_heads * unity
   }
 
   claim never panics
   claim every i in 0..size {
     sound = tape.sound(@motions[i], distance)
-    @echoes[i] == (old @echoes)[i] + amplified(sound, channel.level.at(i))
-      and (Int(@echoes[i]) - (old @echoes)[i]).abs() <= 1 << 17
-      and @returns[i] == (old @returns)[i] + amplified(sound, channel.feed_at(i))
-      and (Int(@returns[i]) - (old @returns)[i]).abs() <= 1 << 17
+    @sounds[i] == (old @sounds)[i] + sound * channel.level.at(i)
+      and (@sounds[i] - (old @sounds)[i]).abs() <= 1 << 32
+      and @returns[i] == (old @returns)[i] + sound * channel.feed_at(i)
+      and (@returns[i] - (old @returns)[i]).abs() <= 1 << 32
       and @feeds[i] == (old @feeds)[i] + channel.feed_at(i)
   }
 
@@ -158,15 +163,15 @@ simd fn Batch.play(edit self, tape: Tape, distance: Cells, channel: Channel, siz
   // A feed usually follows its level, and then the head only has to be scaled once.
   if channel.is_following() {
     for i in 0..size {
-      heard = scaled(@picked[i], channel.level.at(i))
-      @echoes[i] += heard
+      heard = Int(@picked[i]) * channel.level.at(i)
+      @sounds[i] += heard
       @returns[i] += heard
       @feeds[i] += channel.level.at(i)
     }
   } else {
     for i in 0..size {
-      @echoes[i] += scaled(@picked[i], channel.level.at(i))
-      @returns[i] += scaled(@picked[i], channel.feed_at(i))
+      @sounds[i] += Int(@picked[i]) * channel.level.at(i)
+      @returns[i] += Int(@picked[i]) * channel.feed_at(i)
       @feeds[i] += channel.feed_at(i)
     }
   }
@@ -177,19 +182,19 @@ simd fn Batch.amplify(edit self, feedback: Fader, size: BatchSize) {
   claim never panics
   claim every i in 0..size {
     pickup = circuit.pickup_level(@motions[i].speed)
-    @echoes[i] == amplified((old @echoes)[i], pickup)
-      and @repeats[i] == repeat_of(feedback, i, amplified(@returns[i], pickup), @feeds[i])
+    @echoes[i] == amplified(@sounds[i] / unity, pickup)
+      and @repeats[i] == repeat_of(feedback, i, amplified(@returns[i] / unity, pickup), @feeds[i])
       and Int(@repeats[i]).abs() <= max_repeat
   }
 
   // Reading the motions would keep the main loop from being vectorized.
   for i in 0..size { @pickups[i] = circuit.pickup_level(@motions[i].speed) }
   for i in 0..size {
-    @echoes[i] = scaled(@echoes[i], @pickups[i])
+    @echoes[i] = scaled(i32(@sounds[i] / unity), @pickups[i])
 
     // The heads share the feedback, so that bringing in another one can't start a runaway.
     loop_gain = i32(u32(feedback.at(i)) * unity / u32(max(@feeds[i], unity)))
-    @repeats[i] = scaled(scaled(@returns[i], @pickups[i]), loop_gain)
+    @repeats[i] = scaled(scaled(i32(@returns[i] / unity), @pickups[i]), loop_gain)
   }
 }
 

@@ -48,7 +48,7 @@ pub proof fn feeds_never_add_gain(now: Model, loudest: Int) {
 
   returns_are_limited(now, loudest, now.heads.size)
   sharing_limits_gain(
-    amplified(now.total_return(now.heads.size), circuit.pickup_level(now.motor.speed)),
+    amplified(now.total_return(now.heads.size) / unity, circuit.pickup_level(now.motor.speed)),
     max(now.total_feed(now.heads.size), unity),
     now.mixer.feedback.gain,
     loudest,

@@ -12,6 +12,8 @@ pub proof fn echoes_are_as_loud_as_the_knobs_say(model: Model, input: Sample) {
     / (unity * unity * unity)
 
   claim (Int(model.output(input)) - limited(dry + echo)).abs() <= 4
+
+  mixes_exactly(now, now.heads.size)
 }
 
 pub proof fn repeats_are_as_loud_as_the_knobs_say(now: Model) {
@@ -21,6 +23,8 @@ pub proof fn repeats_are_as_loud_as_the_knobs_say(now: Model) {
     / (unity * unity * unity)
 
   claim (now.repeat() - repeat).abs() <= 4
+
+  mixes_exactly(now, now.heads.size)
 }
 
 // The total of each head's sound times its level, for the first few heads.
@@ -35,4 +39,11 @@ pub spec fn fed(now: Model, count: Int) -> Int {
   range_list(0, count).sum(head => {
     now.sound(now.heads.get(head) else 0) * (now.mixer.heads.get(head)?.feed else 0)
   })
+}
+
+proof fn mixes_exactly(now: Model, count: Int) {
+  require 0 <= count <= now.heads.size
+  claim now.total_sound(count) == heard(now, count) and now.total_return(count) == fed(now, count)
+
+  if count > 0 { mixes_exactly(now, count - 1) }
 }

@@ -61,11 +61,11 @@ pub spec fn Model.repeat(self) -> Int {
   opaque
 
   loop_gain = @mixer.feedback.gain * unity / max(@total_feed(@heads.size), unity)
-  amplified(amplified(@total_return(@heads.size), pickup_level(@motor.speed)), loop_gain)
+  amplified(amplified(@total_return(@heads.size) / unity, pickup_level(@motor.speed)), loop_gain)
 }
 
 pub spec fn Model.echo(self) -> Int {
-  amplified(@total_sound(@heads.size), pickup_level(@motor.speed))
+  amplified(@total_sound(@heads.size) / unity, pickup_level(@motor.speed))
 }
 
 // A head plays the point that has traveled exactly its distance from the record head.
@@ -73,16 +73,16 @@ pub spec fn Model.sound(self, distance: Int) -> Int {
   @strip.sound_at(@strip.position - distance * steps_per_cell)
 }
 
-// What the first few heads play together, each at its own level.
+// What the first few heads play together, each at its own level, in 32,768ths.
 pub spec fn Model.total_sound(self, count: Int) -> Int {
   if not 0 < count <= @heads.size { return 0 }
-  @total_sound(count - 1) + amplified(@sound(@heads[count - 1]), @mixer.heads[count - 1].level.gain)
+  @total_sound(count - 1) + @sound(@heads[count - 1]) * @mixer.heads[count - 1].level.gain
 }
 
-// What they return to the record head together, each at its own feed.
+// What they return to the record head together, each at its own feed, in 32,768ths.
 pub spec fn Model.total_return(self, count: Int) -> Int {
   if not 0 < count <= @heads.size { return 0 }
-  @total_return(count - 1) + amplified(@sound(@heads[count - 1]), @mixer.heads[count - 1].feed)
+  @total_return(count - 1) + @sound(@heads[count - 1]) * @mixer.heads[count - 1].feed
 }
 
 pub spec fn Model.total_feed(self, count: Int) -> Int {

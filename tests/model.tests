@@ -194,12 +194,12 @@ fn Model.tick(edit self, input: Int) -> Int {
       sum += @cell(cell) * weight(at, cell)
     }
 
-    heard += @through(first_head + head, unweighted(sum))
-    fed += unweighted(sum) * @feeds[head] / one
+    heard += unweighted(sum) * @levels[first_head + head]
+    fed += unweighted(sum) * @feeds[head]
   }
 
-  heard = heard * min(@speed / 8, one) / one
-  fed = fed * min(@speed / 8, one) / one
+  heard = heard / one * min(@speed / 8, one) / one
+  fed = fed / one * min(@speed / 8, one) / one
   share = @levels[feedback] * one / max(@feeds.sum(), one)
   repeat = @bass.tick(@treble.tick(fed * share / one))
   before = @total_recorded.floor_div(cell_steps)

@@ -63,8 +63,8 @@ proof fn head_plays_as_model(
   spec sound = tape.sound(motions[i], start.heads[head])
   spec level = start.mixer.heads[head].level.at(i)
   spec feed = start.mixer.heads[head].feed_at(i)
-  claim now.total_sound(head + 1) == now.total_sound(head) + amplified(sound, level)
-  claim now.total_return(head + 1) == now.total_return(head) + amplified(sound, feed)
+  claim now.total_sound(head + 1) == now.total_sound(head) + sound * level
+  claim now.total_return(head + 1) == now.total_return(head) + sound * feed
   claim now.total_feed(head + 1) == now.total_feed(head) + feed
 
   moves_without_audio(start, audio, i)
@@ -76,7 +76,7 @@ proof fn head_plays_as_model(
 // Whether the batch has what the model's first few heads play.
 spec fn Batch.has_played(self, start: Model, audio: [Sample], heads: Int) -> Bool {
   audio.size <= max_batch and every i in 0..audio.size {
-    @echoes[i] == during(start, audio, i).total_sound(heads)
+    @sounds[i] == during(start, audio, i).total_sound(heads)
       and @returns[i] == during(start, audio, i).total_return(heads)
       and @feeds[i] == during(start, audio, i).total_feed(heads)
   }
@@ -100,8 +100,8 @@ proof fn amplifies_as_model(start: Model, audio: [Sample], i: InBatch) {
 
   spec now = during(start, audio, i)
   spec pickup = circuit.pickup_level(start.motor.after(i + 1).speed)
-  spec returned = amplified(now.total_return(start.heads.size), pickup)
-  claim now.echo() == amplified(now.total_sound(start.heads.size), pickup)
+  spec returned = amplified(now.total_return(start.heads.size) / unity, pickup)
+  claim now.echo() == amplified(now.total_sound(start.heads.size) / unity, pickup)
   claim now.repeat()
     == repeat_of(start.mixer.feedback, i, returned, now.total_feed(start.heads.size))
 

@@ -59,7 +59,7 @@ proof fn feeds_are_levels(model: Model, count: Int) {
 proof fn returns_are_limited(now: Model, loudest: Int, count: Int) {
   require 0 <= count <= now.heads.size
   require every distance in now.heads { now.sound(distance).abs() <= loudest }
-  claim now.total_return(count).abs() * unity <= loudest * now.total_feed(count)
+  claim now.total_return(count).abs() <= loudest * now.total_feed(count)
 
   if count > 0 { returns_are_limited(now, loudest, count - 1) }
 }
