@@ -36,6 +36,13 @@ test "many low feeds add up to the whole repeat" {
   expect (first_repeat(6000, List.filled(2048, Level(16)), unity / 2, 2000) - 1000).abs() <= 5
 }
 
+test "the feedback knob acts on 2,048 heads as it does on four" {
+  set_time_limit(120s)
+  (feedback, repeat) = each((1638, 400), (32_440, 7920), (34_734, 8480))
+  feeds = List.filled(each(4, 2048), Level(unity))
+  expect (first_repeat(6000, feeds, feedback, 8000) - repeat).abs() <= 5
+}
+
 type HeadCount = Int where 1 <= it <= 64
 
 // Nothing clips, even with the heads at four times unity or the feedback at its top.
