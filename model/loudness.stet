@@ -16,11 +16,10 @@ pub proof fn echoes_are_as_loud_as_the_knobs_say(model: Model, input: Sample) {
   mixes_exactly(now, now.heads.size)
 }
 
+// Feeds that add up to more than unity share the feedback.
 pub proof fn repeats_are_as_loud_as_the_knobs_say(now: Model) {
-  require now.total_feed(now.heads.size) <= unity
-
   spec repeat = fed(now, now.heads.size) * pickup_level(now.motor.speed) * now.mixer.feedback.gain
-    / (unity * unity * unity)
+    / (max(now.total_feed(now.heads.size), unity) * unity * unity)
 
   claim (now.repeat() - repeat).abs() <= 4
 

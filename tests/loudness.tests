@@ -65,3 +65,11 @@ test "an echo is as loud as any heads' levels say" (
   echo = played(edit machine, List.filled(150, i16(level)))[149]
   expect (echo - level * levels.sum() / unity).abs() <= 1
 }
+
+test "a repeat is as loud as any feeds and feedback say" (seed: u32, level: CleanLevel) {
+  var rng = random.new(Int(seed) + 1)
+  feeds = any_levels(seed, 1 + rng.below(64), unity >> rng.below(8))
+  feedback = rng.below(2 * unity + 1)
+  exact = level * feeds.sum() * feedback / (max(feeds.sum(), unity) * unity)
+  expect (first_repeat(240, feeds, feedback, level) - exact).abs() <= 4
+}
