@@ -14,6 +14,7 @@ None.
 8. With no feedback, no sound on sound, and each head staying at unity or off, I get exactly the samples that I always have.
 9. Nothing that I played before a wipe has any effect on the output from the wipe on.
 10. A flaw takes its loss from a sound once, as it's recorded, however many laps I keep it. What's carried over from the last lap loses only what the sound on sound knob takes.
+11. However many heads share the sound or the feedback, echoes and repeats are as loud as my knobs say, to within a few units.
 
 ## Other rules
 - Each beat of a rhythm has a head of its own, so extra beats are refused. Repeats from feedback don't count as beats.

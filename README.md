@@ -150,6 +150,10 @@ These hold for any layout, audio, knob movements and wipes, unless they say othe
 The last two are proved only for a machine that has never had sound on sound. With it, sounds come around again on each lap, and this holds:
 - Whatever a cell's flaws, what it carries over from the last lap loses only what the sound on sound knob takes. New sound adds what it would to an erased cell, unless the tape clips.
 
+**Loudness** (model/loudness.stet)
+- However many heads there are, the output is within 4 units of what exact arithmetic makes of the input, what each head picks up and the knobs.
+- So is what's fed back, before the cuts. That a head picks up a sound as loud as it was recorded is only tested.
+
 **The feedback section** (model/feedback.stet)
 - If no feed or cut is ever touched, each head feeds back at the level that it's heard at. Levels that add up to more than `unity` share the feedback.
 - However the feeds are set, all the heads together feed back no more than the feedback times the loudest of them. That's before the cuts.

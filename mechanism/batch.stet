@@ -1,6 +1,6 @@
 // The signal path. It takes a short batch of audio through one stage at a time, so that each loop
 // fits in registers, and the mixing is done on vectors.
-import ../model/model { Model }
+import ../model/model { Model, repeat_of }
 import ../model/strip { amplified, limited }
 import ./circuit { Drive }
 import ./cuts { Cuts }
@@ -183,7 +183,7 @@ simd fn Batch.amplify(edit self, feedback: Fader, size: BatchSize) {
   claim every i in 0..size {
     pickup = circuit.pickup_level(@motions[i].speed)
     @echoes[i] == amplified(@sounds[i] / unity, pickup)
-      and @repeats[i] == repeat_of(feedback, i, amplified(@returns[i] / unity, pickup), @feeds[i])
+      and @repeats[i] == repeat_of(@returns[i], @feeds[i], pickup, feedback.at(i))
       and Int(@repeats[i]).abs() <= max_repeat
   }
 
@@ -193,8 +193,8 @@ simd fn Batch.amplify(edit self, feedback: Fader, size: BatchSize) {
     @echoes[i] = scaled(i32(@sounds[i] / unity), @pickups[i])
 
     // The heads share the feedback, so that bringing in another one can't start a runaway.
-    loop_gain = i32(u32(feedback.at(i)) * unity / u32(max(@feeds[i], unity)))
-    @repeats[i] = scaled(scaled(i32(@returns[i] / unity), @pickups[i]), loop_gain)
+    returned = @returns[i] * @pickups[i] / max(@feeds[i], unity)
+    @repeats[i] = i32(returned * feedback.at(i) / (unity * unity))
   }
 }
 

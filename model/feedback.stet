@@ -1,14 +1,15 @@
 // What comes round again. These are laws of the ideal machine, and so of the real one, for any
 // audio and any knob movements.
-import ../mechanism/circuit { saturated }
+import ../mechanism/circuit { pickup_level, saturated }
 import ../mechanism/filter { Band }
 import ../mechanism/layout { Layout }
 import ../mechanism/mixer { Channel }
 import ../mechanism/motor { Inertia }
+import ../mechanism/resample { product_is_within }
 import ../mechanism/units { unity }
 import ../tapeecho { Knob, Movement }
 import ./cuts { IdealCut, IdealFilter }
-import ./model { Model }
+import ./model { Model, repeat_of }
 import ./performance { Performance, all_turned, knobs_at, settled, turned, untouched }
 import ./strip { amplified }
 import ./timing { during }
@@ -30,8 +31,14 @@ pub proof fn untouched_knobs_change_nothing(
   require 0 <= time < run.audio.size
 
   spec now = during(run, time)
-  spec loop_gain = now.mixer.feedback.gain * unity / max(total_level(now, now.heads.size), unity)
-  spec signal = amplified(run.audio[time], now.mixer.send.gain) + amplified(now.echo(), loop_gain)
+  spec repeat = repeat_of(
+    now.total_sound(now.heads.size),
+    total_level(now, now.heads.size),
+    pickup_level(now.motor.speed),
+    now.mixer.feedback.gain,
+  )
+
+  spec signal = amplified(run.audio[time], now.mixer.send.gain) + repeat
   claim now.drive(run.audio[time]) == saturated(i32(signal.clamp(-32_768, 32_768)))
 
   starts_plain(layout, inertia, knobs)
@@ -48,8 +55,9 @@ pub proof fn feeds_never_add_gain(now: Model, loudest: Int) {
 
   returns_are_limited(now, loudest, now.heads.size)
   sharing_limits_gain(
-    amplified(now.total_return(now.heads.size) / unity, circuit.pickup_level(now.motor.speed)),
-    max(now.total_feed(now.heads.size), unity),
+    now.total_return(now.heads.size),
+    now.total_feed(now.heads.size),
+    pickup_level(now.motor.speed),
     now.mixer.feedback.gain,
     loudest,
   )

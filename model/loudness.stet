@@ -5,6 +5,8 @@ import ../mechanism/units { Sample, unity }
 import ./model { Model }
 import ./strip { limited }
 
+part proofs/loudness
+
 pub proof fn echoes_are_as_loud_as_the_knobs_say(model: Model, input: Sample) {
   spec now = model.advanced()
   spec dry = input * now.mixer.dry.gain / unity
@@ -24,6 +26,11 @@ pub proof fn repeats_are_as_loud_as_the_knobs_say(now: Model) {
   claim (now.repeat() - repeat).abs() <= 4
 
   mixes_exactly(now, now.heads.size)
+  sharing_loses_little(
+    fed(now, now.heads.size) * pickup_level(now.motor.speed),
+    max(now.total_feed(now.heads.size), unity),
+    now.mixer.feedback.gain,
+  )
 }
 
 // The total of each head's sound times its level, for the first few heads.
@@ -38,11 +45,4 @@ pub spec fn fed(now: Model, count: Int) -> Int {
   range_list(0, count).sum(head => {
     now.sound(now.heads.get(head) else 0) * (now.mixer.heads.get(head)?.feed else 0)
   })
-}
-
-proof fn mixes_exactly(now: Model, count: Int) {
-  require 0 <= count <= now.heads.size
-  claim now.total_sound(count) == heard(now, count) and now.total_return(count) == fed(now, count)
-
-  if count > 0 { mixes_exactly(now, count - 1) }
 }

@@ -56,12 +56,18 @@ pub spec fn Model.drive(self, input: Sample) -> Drive {
   saturated(i32(signal.clamp(-32_768, 32_768)))
 }
 
-// What the heads feed back. Feeds that add up to more than unity share the feedback.
+// What the heads feed back.
 pub spec fn Model.repeat(self) -> Int {
   opaque
 
-  loop_gain = @mixer.feedback.gain * unity / max(@total_feed(@heads.size), unity)
-  amplified(amplified(@total_return(@heads.size) / unity, pickup_level(@motor.speed)), loop_gain)
+  (total_return, total_feed) = (@total_return(@heads.size), @total_feed(@heads.size))
+  repeat_of(total_return, total_feed, pickup_level(@motor.speed), @mixer.feedback.gain)
+}
+
+// Feeds that add up to more than unity share the feedback.
+pub spec fn repeat_of(total_return: Int, total_feed: Int, pickup: Int, feedback: Int) -> Int {
+  returned = total_return * pickup / max(total_feed, unity)
+  returned * feedback / (unity * unity)
 }
 
 pub spec fn Model.echo(self) -> Int {

@@ -199,9 +199,8 @@ fn Model.tick(edit self, input: Int) -> Int {
   }
 
   heard = heard / one * min(@speed / 8, one) / one
-  fed = fed / one * min(@speed / 8, one) / one
-  share = @levels[feedback] * one / max(@feeds.sum(), one)
-  repeat = @bass.tick(@treble.tick(fed * share / one))
+  fed = fed * min(@speed / 8, one) / max(@feeds.sum(), one)
+  repeat = @bass.tick(@treble.tick(@through(feedback, fed) / one))
   before = @total_recorded.floor_div(cell_steps)
   @total_recorded += amplified(@through(send, input) + repeat) * @speed
   @history.push((@position, @total_recorded.floor_div(cell_steps) - before))

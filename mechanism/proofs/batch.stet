@@ -86,10 +86,6 @@ spec fn output_of(mixer: Mixer, i: InBatch, input: Sample, echo: Int) -> Sample 
   limited(amplified(input, mixer.dry.at(i)) + amplified(echo, mixer.echo.at(i)))
 }
 
-spec fn repeat_of(feedback: Fader, i: InBatch, returned: Int, total_feed: Int) -> Int {
-  amplified(returned, feedback.at(i) * unity / max(total_feed, unity))
-}
-
 spec fn drive_of(mixer: Mixer, i: InBatch, input: Sample, repeat: Int) -> Drive {
   signal = amplified(input, mixer.send.at(i)) + repeat
   circuit.saturated(i32(signal.clamp(-32_768, 32_768)))
@@ -100,10 +96,13 @@ proof fn amplifies_as_model(start: Model, audio: [Sample], i: InBatch) {
 
   spec now = during(start, audio, i)
   spec pickup = circuit.pickup_level(start.motor.after(i + 1).speed)
-  spec returned = amplified(now.total_return(start.heads.size) / unity, pickup)
   claim now.echo() == amplified(now.total_sound(start.heads.size) / unity, pickup)
-  claim now.repeat()
-    == repeat_of(start.mixer.feedback, i, returned, now.total_feed(start.heads.size))
+  claim now.repeat() == repeat_of(
+    now.total_return(start.heads.size),
+    now.total_feed(start.heads.size),
+    pickup,
+    start.mixer.feedback.at(i),
+  )
 
   moves_without_audio(start, audio, i)
 }

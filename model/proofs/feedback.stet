@@ -64,17 +64,14 @@ proof fn returns_are_limited(now: Model, loudest: Int, count: Int) {
   if count > 0 { returns_are_limited(now, loudest, count - 1) }
 }
 
-proof fn amplifying_is_limited(signal: Int, most: Int, gain: Int) {
-  require signal.abs() <= most, gain >= 0
-  claim amplified(signal, gain).abs() * unity <= most * gain
-}
+proof fn sharing_limits_gain(sum: Int, total: Int, pickup: Int, feedback: Int, loudest: Int) {
+  require 0 <= pickup <= unity, feedback >= 0, loudest >= 0, sum.abs() <= loudest * total
+  claim repeat_of(sum, total, pickup, feedback).abs() * unity <= loudest * feedback
 
-proof fn sharing_limits_gain(returned: Int, total: Int, feedback: Int, loudest: Int) {
-  require total >= unity, feedback >= 0, loudest >= 0, returned.abs() * unity <= loudest * total
-  claim amplified(returned, feedback * unity / total).abs() * unity <= loudest * feedback
-
-  share = feedback * unity / total
-  amplifying_is_limited(returned, returned.abs(), share)
+  returned = sum * pickup / max(total, unity)
+  product_is_within(sum, loudest * max(total, unity), pickup, unity)
+  prove returned.abs() <= loudest * unity
+  product_is_within(returned, loudest * unity, feedback, feedback)
 }
 
 // Until a feed meets its level, it goes the same way at its full rate, and so runs out of room.
