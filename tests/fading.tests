@@ -1,7 +1,7 @@
 // No setting of the feeds and cuts starts a runaway.
 import random
 import tapeecho { Cells, Corner, Knob, Layout, Machine, full_speed, unity }
-import ./signals { burst, peak, played, silence }
+import ./signals { burst, peak, played, silence, tone }
 
 // This is 99.8% of unity.
 const most_feedback = 32_702
@@ -76,6 +76,37 @@ test "a cut doesn't let rounding keep an offset going" {
   var machine = Machine(Layout(300, heads), 1, [:speed(speed), :feedback(most_feedback), cut])
   _ = played(edit machine, List.filled(4000, offset))
   expect_to_fade(edit machine, within: 200_000)
+}
+
+test "with both cuts off, a second of 12 kHz doesn't whistle on for five minutes" {
+  set_time_limit(120s)
+  knobs: List<Knob> = [:dry(0), :speed(full_speed * 3 / 4), :feedback(each(unity * 9 / 10, 32_440))]
+  var machine = Machine(Layout(48_000, [3000, 6000, 9000, 12_000]), 1, knobs)
+  _ = played(edit machine, silence(1) + tone(48_000, 4, 8000))
+
+  // A second is three times as long as the longest trip.
+  for _ in 1..300 {
+    if peak(played(edit machine, silence(48_000))) == 0 { break }
+  }
+
+  expect peak(played(edit machine, silence(96_000))) == 0
+}
+
+test "nor does a tone or an offset stay on heads that are close together" {
+  set_time_limit(120s)
+  (layout, speed, audio) = each(
+    (Layout(200, [44, 48, 52, 56]), full_speed / 2, tone(480, 8, 8000)),
+    (
+      Layout(400, List.filled_by(64, i => Cells(40 + 2 * i))),
+      full_speed * 3 / 4,
+      List.filled(400, i16(8000)),
+    ),
+    (Layout(300, [39, 51, 53, 55]), full_speed * 3 / 4, List.filled(4000, i16(2))),
+  )
+
+  var machine = Machine(layout, 1, [:dry(0), :speed(speed), :feedback(most_feedback)])
+  _ = played(edit machine, audio)
+  expect_to_fade(edit machine, within: 29 * 48_000)
 }
 
 // A treble cut passes an offset, and the lowest makes each of its trips 17 times as long.
