@@ -24,6 +24,30 @@ test "no row makes any pitch more than 0.052% louder" {
   }
 }
 
+// A head's signal is rounded by up to a half, and so is each cell under it. The record head's carry
+// is within a half of its middle, and counts by how much more one sample is heard than the next.
+// That adds up to most on a slow tape, so this is at a 64th of full speed.
+test "rounding adds less than 3.14 units on a trip" {
+  set_time_limit(120s)
+  for playing in kernel {
+    var was = 0, changes = 0
+    for apart in -head_width..=head_width {
+      for phase in 0..phases by phases / 64 {
+        var heard = 0
+        for k in max(-apart, 0)..min(head_width - apart, head_width) {
+          heard += Int(kernel[phase][k]) * playing[k + apart]
+        }
+
+        changes += (heard - was).abs()
+        was = heard
+      }
+    }
+
+    cells = F64(playing.sum(weight => Int(weight).abs())) / F64(1 << weight_bits)
+    expect (1.0 + cells + F64(changes) / F64(1 << (2 * weight_bits))) / 2.0 < 3.14
+  }
+}
+
 // A cell gains a weight times the distance that the tape just moved, which is at most one cell. So
 // each bit of distance counts for no more than the largest weight in the cell that follows it.
 test "no way of driving the tape can overflow the record head" {

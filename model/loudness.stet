@@ -33,6 +33,16 @@ pub proof fn repeats_are_as_loud_as_the_knobs_say(now: Model) {
   )
 }
 
+// At up to 99.8% feedback, what's fed back is at most 99.8% of what the heads return, once the 3.14
+// units that the tape's rounding can add are taken off that. So rounding can't keep a repeat going.
+pub proof fn repeats_lose_more_than_rounding_adds(now: Model) {
+  require now.mixer.feedback.gain * 1000 <= 998 * unity
+
+  spec returned = fed(now, now.heads.size) * pickup_level(now.motor.speed)
+  spec unit = max(now.total_feed(now.heads.size), unity) * unity
+  claim 100_000 * now.repeat().abs() * unit <= 998 * max(100 * returned.abs() - 314 * unit, 0)
+}
+
 // The total of each head's sound times its level, for the first few heads.
 pub spec fn heard(now: Model, count: Int) -> Int {
   range_list(0, count).sum(head => {

@@ -109,6 +109,32 @@ test "nor does a tone or an offset stay on heads that are close together" {
   expect_to_fade(edit machine, within: 29 * 48_000)
 }
 
+// A sound that's in step at every head is rounded the same way on every trip, which is what lets
+// rounding keep it going.
+test "any faint sound that fits the heads' spacing fades" (seed: u32) {
+  set_time_limit(120s)
+  var rng = random.new(seed)
+
+  // One cycle takes this many samples, and this many cells.
+  samples = 1 + rng.below(8)
+  cells = 1 + rng.below(samples)
+  cycle = List.filled_by(samples, _ => i16(rng.below(121) - 60))
+  (nearest, spacing) = (32 / cells + 1 + rng.below(4), 1 + rng.below(4))
+  heads = List.filled_by(1 + rng.below(8), i => Cells(cells * (nearest + i * spacing)))
+  knobs: List<Knob> = [:speed(full_speed * cells / samples), :feedback(most_feedback)]
+  var machine = Machine(Layout(400, heads), 1, knobs)
+  _ = played(edit machine, List.filled_by(3000, t => cycle[t % samples]))
+  expect_to_fade(edit machine, within: 200_000)
+}
+
+test "so does one that rounding adds more than a whole unit to" {
+  layout = Layout(200, [39, 51, 63, 75, 81, 93, 105])
+  var machine = Machine(layout, 1, [:speed(full_speed * 3 / 4), :feedback(most_feedback)])
+  cycle: [i16; 4] = [56, -14, -56, 14]
+  _ = played(edit machine, List.filled_by(600, t => cycle[t % 4]))
+  expect_to_fade(edit machine, within: 200_000)
+}
+
 // A treble cut passes an offset, and the lowest makes each of its trips 17 times as long.
 test "so does a tape that's full to the amplifier's ceiling" {
   set_time_limit(120s)
