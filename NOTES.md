@@ -10,7 +10,7 @@ None.
 4. My rhythm gets the closest speed and heads that the machine has, which is the least error on the worst beat. Down to a 64th of full speed, the error that I'm told is the error that I hear. Of equally close plans, the one whose heads let the tape run fastest wins, since it sounds brightest. Of those, the one with the least error in total wins, so one hard beat doesn't cost the others their heads.
 5. Processing a block never allocates, and no audio or knob movement crashes it or wraps a sample around.
 6. The motor takes its time, over a small change as much as a large one. It never overshoots, and it ends at exactly the speed that I set.
-7. No setting of the feeds and cuts starts a runaway. On a steady tape with no thump and no sound on sound, at up to 99.8% feedback, the repeats fade to exact silence. The one exception is with both cuts off, where rounding may hold a small offset on the tape.
+7. No setting of the feeds and cuts starts a runaway. On a steady tape with no thump and no sound on sound, at up to 99.8% feedback, the repeats fade to exact silence, with the cuts on or off.
 8. With no feedback, no sound on sound, and each head staying at unity or off, I get exactly the samples that I always have.
 9. Nothing that I played before a wipe has any effect on the output from the wipe on.
 10. A flaw takes its loss from a sound once, as it's recorded, however many laps I keep it. What's carried over from the last lap loses only what the sound on sound knob takes.
@@ -28,7 +28,8 @@ None.
 - When the feeds add up to more than unity, the feedback is divided by that total. Sound on sound adds to the feedback.
 - The bass cut and the treble cut are each off, as they start, or have a corner from 8 to 8,192, in 32,768ths of the sample rate, whatever the tape's speed. They act only on what's fed back, once on each trip, and with both on, both apply.
 - With a corner c, the treble cut multiplies a tone f by 1/√(1 + (f/c)²), and the bass cut by 1/√(1 + (c/f)²). That holds within 0.3 dB at the corner, and within 1 dB for tones up to an eighth of the sample rate that lose less than 30 dB.
-- A cut that's on also takes one unit of 16-bit audio off each repeat, so that rounding can't keep it going.
+- At up to 99.8% feedback, a repeat is at most 99.8% of what's left when 3.15 units of 16-bit audio are taken off what the heads return, so that rounding can't keep it going. That only touches a repeat that's faint, or whose feedback is close to 99.8%.
+- A cut that's on takes one more unit off each repeat, at any feedback.
 - A cut may smear a repeat's tail, but doesn't hold back its start. The cuts come after the feedback knob, so a tail dies away by itself when the feedback is turned down.
 - A cut that's turned fades to its new setting over 512 samples, once any fade that's under way has ended. So it makes no click, and within 1,024 samples only its new setting is heard. From then on, a cut that's off changes nothing. At the lowest corners, a cut is still settling then.
 - Flaws affect sound as it's recorded, so every head hears the same dropout. The tape doesn't wear any further with use, and the splice's thump is the same on every lap, from the first.

@@ -126,7 +126,6 @@ The first beep would have come again at 36,000 and 48,000. A wipe is done once, 
 - **A very slow plan may not be heard.** The heads fade out below a 64th of full speed. If your `SpeedRange` goes lower, a plan's echoes can be quiet or silent, or peak more than a sample off, and the plan doesn't say so.
 - **Sound on sound builds up with feedback.** The two add, so with each at 60%, a quiet sound grows until the tape clips.
 - **Repeats are only sure to fade at up to 99.8% feedback.** Above that, some pitches can grow slowly.
-- **With both cuts off, an offset can stay on the tape.** With several heads feeding back, at speeds such as 3/4, rounding can hold the output off zero for good, and more heads hold more: in our trials, up to 3% of full scale with 8 heads, 6% with 16 and 31% with 256. Either cut stops that, and `:bass_cut(8)` changes the sound least.
 
 ## What's proved
 These hold for any layout, audio, knob movements and wipes, unless they say otherwise.
@@ -153,6 +152,7 @@ The last two are proved only for a machine that has never had sound on sound. Wi
 **Loudness** (model/loudness.stet)
 - However many heads there are, the output is within 4 units of what exact arithmetic makes of the input, what each head picks up and the knobs.
 - So is what's fed back, before the cuts. That a head picks up a sound as loud as it was recorded is only tested.
+- At up to 99.8% feedback, what's fed back is at most 99.8% of what's left when 3.14 units are taken off what the heads return. That the tape's rounding adds less than that, and so that the repeats fade, is only tested.
 
 **The feedback section** (model/feedback.stet)
 - If no feed or cut is ever touched, each head feeds back at the level that it's heard at. Levels that add up to more than `unity` share the feedback.
@@ -187,6 +187,6 @@ How the machine sounds is left to tests. The ideal machine shares the real one's
 - With no feedback, no sound on sound, and each head staying at `unity` or off, four long performances give exactly the samples that they always have.
 - At every corner, a cut's tuning is within 0.3 dB of its curve at the corner, and within 1 dB up to an eighth of the sample rate and 30 dB of loss. Real tones are tried at a few corners.
 - A cut doesn't hold back a repeat's start, or touch the dry signal, a first echo or sound on sound. Turning one makes no click.
-- Repeats fade to exact silence at up to 99.8% feedback on a steady tape, with the cuts at the ends of their range and with generated feeds, cuts and speeds. The exception is the offset above, with both cuts off. With the feeds and cuts untouched, repeats also fade at 95% while a motor with an inertia of 128 is shaken. A runaway levels off.
+- Repeats fade to exact silence at up to 99.8% feedback on a steady tape, with the cuts at the ends of their range, with generated feeds, cuts and speeds, and with both cuts off on generated sounds that fit the heads' spacing. With the feeds and cuts untouched, repeats also fade at 95% while a motor with an inertia of 128 is shaken. A runaway levels off.
 - The motor is at exactly its speed within 18 times its inertia.
 - Taking the heads out of order never gives a closer plan.

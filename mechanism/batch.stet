@@ -12,14 +12,10 @@ import ./resample { HeadSignal, head_width }
 import ./tape { Motion, Tape, plays_the_strip, recorded_batch }
 import ./transport { Transport }
 import ./units {
-  BatchSize, Cells, InBatch, NarrowGain, Sample, Signal, clipped, max_batch, scaled, unity,
+  BatchSize, Cells, InBatch, Mix, NarrowGain, Sample, Signal, clipped, max_batch, scaled, unity,
 }
 
 part proofs/batch
-
-// The total of each head's signal times a gain. It's kept whole until every head is in, since
-// rounding each head's share would lose a sound that's spread over many.
-type Mix = Int where -(1 << 43) <= it <= 1 << 43
 
 // The arrays are scratch space. Nothing in them lasts from one batch to the next.
 pub type Batch {
@@ -194,7 +190,7 @@ simd fn Batch.amplify(edit self, feedback: Fader, size: BatchSize) {
 
     // The heads share the feedback, so that bringing in another one can't start a runaway.
     returned = @returns[i] * @pickups[i] / max(@feeds[i], unity)
-    @repeats[i] = i32(returned * feedback.at(i) / (unity * unity))
+    @repeats[i] = circuit.fed_back(returned, feedback.at(i))
   }
 }
 

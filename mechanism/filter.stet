@@ -79,7 +79,7 @@ pub inline fn Filter.run(edit self, band: Band, signal: Repeat) -> Filtered {
   @average = input - gap * pole / unity
   output = if band == :treble { @average / fine_steps } else { gap * gain / unity / fine_steps }
 
-  // The tape's rounding can add up to a unit on each trip, which would keep a faint repeat going.
+  // This wears down a faint repeat even above 99.8% feedback, where `fed_back` doesn't.
   i32(output - output.sign())
 }
 

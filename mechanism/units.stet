@@ -24,7 +24,11 @@ pub type Gain = Int where 0 <= it <= 2 * unity
 pub type Signal = i32 where -(1 << 28) <= it <= 1 << 28
 pub type NarrowGain = i32 where 0 <= it <= 2 * unity
 
-// Rounds toward zero, so that repeats fade to silence and don't stick at a faint buzz.
+// A Signal in 32,768ths. The heads are mixed in these, since rounding each head's share would lose
+// a sound that's spread over many.
+pub type Mix = Int where -(1 << 43) <= it <= 1 << 43
+
+// Rounds toward zero, so that sound on sound fades to silence and doesn't stick at a faint buzz.
 pub inline fn scaled(signal: Signal, gain: NarrowGain) -> i32 {
   claim result == Int(signal) * gain / unity
 

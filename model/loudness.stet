@@ -2,7 +2,7 @@
 // ideal machine, and so of the real one. Each compares it with exact arithmetic on the knobs.
 import ../mechanism/circuit { pickup_level }
 import ../mechanism/units { Sample, unity }
-import ./model { Model }
+import ./model { Model, repeat_of }
 import ./strip { limited }
 
 part proofs/loudness
@@ -41,6 +41,14 @@ pub proof fn repeats_lose_more_than_rounding_adds(now: Model) {
   spec returned = fed(now, now.heads.size) * pickup_level(now.motor.speed)
   spec unit = max(now.total_feed(now.heads.size), unity) * unity
   claim 100_000 * now.repeat().abs() * unit <= 998 * max(100 * returned.abs() - 314 * unit, 0)
+
+  mixes_exactly(now, now.heads.size)
+  holds_a_repeat_down(
+    fed(now, now.heads.size),
+    now.total_feed(now.heads.size),
+    pickup_level(now.motor.speed),
+    now.mixer.feedback.gain,
+  )
 }
 
 // The total of each head's sound times its level, for the first few heads.

@@ -64,10 +64,13 @@ pub spec fn Model.repeat(self) -> Int {
   repeat_of(total_return, total_feed, pickup_level(@motor.speed), @mixer.feedback.gain)
 }
 
-// Feeds that add up to more than unity share the feedback.
+// Feeds that add up to more than unity share the feedback. At up to 99.8%, a repeat is no more than
+// 99.8% of what's left when 3.15 units are taken off their return.
 pub spec fn repeat_of(total_return: Int, total_feed: Int, pickup: Int, feedback: Int) -> Int {
   returned = total_return * pickup / max(total_feed, unity)
-  returned * feedback / (unity * unity)
+  wanted = returned * feedback
+  most = max(returned.abs() - 103_219, 0) * 32_702
+  (if feedback <= 32_702 { wanted.clamp(-most, most) } else { wanted }) / (unity * unity)
 }
 
 pub spec fn Model.echo(self) -> Int {

@@ -200,7 +200,13 @@ fn Model.tick(edit self, input: Int) -> Int {
 
   heard = heard / one * min(@speed / 8, one) / one
   fed = fed * min(@speed / 8, one) / max(@feeds.sum(), one)
-  repeat = @bass.tick(@treble.tick(@through(feedback, fed) / one))
+  var repeat = @through(feedback, fed) / one
+  if 1000 * @levels[feedback] <= 998 * one {
+    most = max(fed.abs() - 315 * one / 100, 0) * (998 * one / 1000) / one / one
+    repeat = repeat.clamp(-most, most)
+  }
+
+  repeat = @bass.tick(@treble.tick(repeat))
   before = @total_recorded.floor_div(cell_steps)
   @total_recorded += amplified(@through(send, input) + repeat) * @speed
   @history.push((@position, @total_recorded.floor_div(cell_steps) - before))

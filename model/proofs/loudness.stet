@@ -13,3 +13,18 @@ proof fn sharing_loses_little(sum: Int, total: Int, feedback: Int) {
   claim sum * feedback / (total * unity * unity) == sum * feedback / total / (unity * unity)
   claim (sum * feedback / total - sum / total * feedback).abs() <= 2 * unity
 }
+
+proof fn holds_a_repeat_down(sum: Int, total: Int, pickup: Int, feedback: Int) {
+  require 0 <= feedback <= 32_702
+
+  spec shares = max(total, unity)
+  spec unit = shares * unity
+  spec height = repeat_of(sum, total, pickup, feedback).abs()
+  claim 100_000 * height * unit <= 998 * max(100 * (sum * pickup).abs() - 314 * unit, 0)
+
+  returned = (sum * pickup / shares).abs()
+  prove returned * shares <= (sum * pickup).abs()
+  if height > 0 {
+    mul_monotonic(100_000 * height * unity, 998 * (100 * returned - 314 * unity), shares)
+  }
+}
