@@ -52,6 +52,17 @@ test "a beat gives up its nearest head if the next needs it more" {
   expect plan.taps.map(tap => (tap.head, tap.error)) == [(0, 3000), (1, -1600), (2, 0)]
 }
 
+test "a beat isn't left late when a slightly faster tape would play it exactly" {
+  plan = plan_rhythm(Layout(100_000, [240, 48_000]), [144, 48_100])
+  expect plan.taps.map(tap => tap.error) == [97, 0] and 16_742_337 <= plan.speed <= 16_742_684
+}
+
+test "not even by one sample" {
+  plan = plan_rhythm(four_heads(), [3000, 12_002])
+  expect plan.taps.map(tap => (tap.head, tap.error)) == [(0, 1), (3, 0)]
+  expect 16_774_421 <= plan.speed <= 16_775_818
+}
+
 test "errors that add up to more than an Int holds are still planned" {
   layout = Layout(400, List.filled_by(200, i => Cells(32 + i)))
   plan = plan_rhythm(layout, List.filled(199, Size(1 << 56)))
