@@ -300,6 +300,7 @@ pub fn plan_rhythm(layout: Layout, beats: [Size], speeds: SpeedRange = SpeedRang
   claim if succeeds { result.is_closest(layout, beats, speeds) }
   claim if succeeds { result.wins_ties(layout, beats, speeds) }
   claim if succeeds { result.has_nearest_heads(layout, beats, speeds) }
+  claim if succeeds { result.has_nearest_speed(layout, beats, speeds) }
 
   rhythm.closest_plan(layout, beats, speeds)
 }

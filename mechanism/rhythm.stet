@@ -49,6 +49,7 @@ pub fn closest_plan(layout: Layout, beats: [Size], speeds: SpeedRange) -> Plan f
   claim if succeeds { result.is_closest(layout, beats, speeds) }
   claim if succeeds { result.wins_ties(layout, beats, speeds) }
   claim if succeeds { result.has_nearest_heads(layout, beats, speeds) }
+  claim if succeeds { result.has_nearest_speed(layout, beats, speeds) }
 
   if beats.is_empty() { fail :no_beats }
   if beats.size > layout.heads.size { fail :more_beats_than_heads }
@@ -115,6 +116,16 @@ pub spec fn Plan.has_nearest_heads(
   every other: List<Size> {
     if @is_as_good_with(other, layout, beats, speeds) {
       total_error(beats, times, @heads()) <= total_error(beats, times, other)
+    }
+  }
+}
+
+// No speed gives the plan's heads the same worst error, and less error in total.
+pub spec fn Plan.has_nearest_speed(self, layout: Layout, beats: [Size], speeds: SpeedRange) -> Bool {
+  every other in speeds.slowest..=speeds.fastest {
+    if plays(layout.heads, beats, other, @heads(), @worst_error) {
+      total_error(beats, delays(layout.heads, @speed), @heads())
+        <= total_error(beats, delays(layout.heads, other), @heads())
     }
   }
 }

@@ -125,6 +125,33 @@ test "no speed and no choice of heads is closer than the plan" (seed: u32) {
   expect plan.worst_error == best and plan.taps.map(tap => tap.error.abs()).max() == best
 }
 
+// The first head is so near that its delay is the same at many speeds, which tie if its beat is the
+// worst. The other heads' delays change over those, from hardly at all to many samples a step.
+test "no speed gives a plan's heads the same worst error and less in total" (seed: u32) {
+  var rng = random.new(seed)
+  spread = 1 << (8 + rng.below(20))
+  layout = Layout(1 << 32, [32 + rng.below(100)] + rising(edit rng, 8, spread, spread))
+  slowest = full_speed / 8 + rng.below(full_speed * 3 / 4)
+  off_by = 1 + (spread >> rng.below(16))
+  var beats: List<Size> = [layout.heads[0] * full_speed / slowest + 2 * off_by]
+  for distance in layout.heads[1..] {
+    if rng.below(4) > 0 {
+      beats.push(distance * full_speed / (slowest + 500) + rng.below(off_by) - off_by / 2)
+    }
+  }
+
+  beats.sort()
+  plan = plan_rhythm(layout, beats, SpeedRange { slowest, fastest: slowest + 1000 })
+  planned = (Int(plan.worst_error), plan.taps.sum(tap => tap.error.abs()))
+  for speed in slowest..=slowest + 1000 {
+    errors = List.filled_by(beats.size, i => {
+      ((layout.heads[plan.taps[i].head] * full_speed + speed - 1) / speed - beats[i]).abs()
+    })
+
+    expect (errors.max() else 0, errors.sum()) >= planned
+  }
+}
+
 test "no beat passes over a nearer head that's left unused" (seed: u32, speed: RunningSpeed) {
   var rng = random.new(seed)
   layout = Layout(1100, rising(edit rng, 8, 32, 100))
