@@ -7,7 +7,7 @@ None.
 1. However I cut my audio into blocks, I get the same samples out.
 2. An echo arrives when its stretch of tape reaches the head, whatever the motor did on the way, unless I've wiped it.
 3. The splice, the worn patches and the repeats stay on their own stretch of tape, at any speed.
-4. My rhythm gets the closest speed and heads that the machine has, which is the least error on the worst beat. Down to a 64th of full speed, the error that I'm told is the error that I hear. Of equally close plans, the one whose heads let the tape run fastest wins, since it sounds brightest. Of those, the one with the least error in total wins, so one hard beat doesn't cost the others their heads.
+4. My rhythm gets the closest speed and heads that the machine has, which is the least error on the worst beat. Down to a 64th of full speed, the error that I'm told is the error that I hear. Of equally close plans, the one whose heads let the tape run fastest wins, since it sounds brightest. Of those, the heads with the least error in total at the plan's speed win, so one hard beat doesn't cost the others their heads. No speed in my range gives a plan's heads the same worst error and less error in total.
 5. Processing a block never allocates, and no audio or knob movement crashes it or wraps a sample around.
 6. The motor takes its time, over a small change as much as a large one. It never overshoots, and it ends at exactly the speed that I set.
 7. No setting of the feeds and cuts starts a runaway. On a steady tape with no thump and no sound on sound, at up to 99.8% feedback, the repeats fade to exact silence, with the cuts on or off.
@@ -18,6 +18,7 @@ None.
 
 ## Other rules
 - Each beat of a rhythm has a head of its own, so extra beats are refused. Repeats from feedback don't count as beats.
+- A plan needn't weigh other heads at other speeds for the total, so changing both may give less error in total. Any speed that ties will do.
 - A plan's times hold for sound that's recorded once the motor is up to speed.
 - A plan's knobs leave the feeds and the cuts as they're set. So a head with a feed of its own goes on repeating when a plan turns it off.
 - Any inertia and any range of speeds are allowed.

@@ -173,7 +173,8 @@ The last two are proved only for a machine that has never had sound on sound. Wi
 
 **Plans**
 - A plan keeps to your speeds, and gives each beat a head of its own, in order. No other such plan has a smaller worst error, in whole samples.
-- A tie goes to the heads that let the tape run fastest, and then to those with the least error in total at the plan's speed. The speed isn't chosen for the total, so a slightly different one may bring some beats closer.
+- A tie goes to the heads that let the tape run fastest, and then to those with the least error in total at the plan's speed.
+- No speed in your range gives a plan's heads the same worst error and less error in total. Other heads at another speed may have less.
 - A plan states each delay and error truly: the delay is the first sample by which the tape has reached the head. That's on a machine that's up to speed and is left alone.
 - A machine that's built with `knobs_for` is at the plan's speed, with just the plan's heads heard. Those knobs include no feed or cut.
 - `plan_rhythm` never panics. It refuses a rhythm only if it's empty, is out of order or has more beats than there are heads.

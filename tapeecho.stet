@@ -288,8 +288,9 @@ fn Machine.run(edit self, edit audio: [Sample]) {
 }
 
 // Chooses a speed, and a different head for each beat, so that the worst timing error is as small
-// as it can be. The other beats then get the heads with the least error in total. A beat is how
-// many samples after a sound you want its echo. This allocates, so call it off the audio thread.
+// as it can be. Within that, the heads have the least error in total for the speed, and so does the
+// speed for the heads. A beat is how many samples after a sound you want its echo. This allocates,
+// so call it off the audio thread.
 pub fn plan_rhythm(layout: Layout, beats: [Size], speeds: SpeedRange = SpeedRange {}) -> Plan
     fails RhythmError {
   claim succeeds == (0 < beats.size <= layout.heads.size and beats.is_sorted())

@@ -1,7 +1,10 @@
 // Chooses the speed and the heads that come closest to a rhythm.
-import ./layout { Layout }
+import ./layout { Layout, max_heads }
 import ./matching { Matching, total_error }
+import ./trim { Trim }
 import ./units { Cells, Speed, full_speed, steps_per_cell }
+
+part ties
 
 pub type RunningSpeed = Int where 1 <= it <= full_speed
 
@@ -57,35 +60,31 @@ pub fn closest_plan(layout: Layout, beats: [Size], speeds: SpeedRange) -> Plan f
 
   request = Request { heads: layout.heads, beats }
   worst_error = request.least_tolerance(speeds)
-  fit = request.fastest_fit(speeds, worst_error) else panic("that tolerance can be met")
-  speed = request.slowest_speed(fit, speeds.slowest, worst_error)
-
-  // The fit gave each beat the furthest head that would do, which needn't be the nearest.
-  matching = Matching {
-    beats,
-    delays: delays(layout.heads, speed),
-    soonest: delays(layout.heads, fit.speed),
+  fastest = request.fastest_fit(speeds, worst_error) else panic("that tolerance can be met")
+  ties = Ties {
+    request,
+    speeds: SpeedRange { ..speeds, fastest: fastest.speed },
     tolerance: worst_error,
   }
 
-  // It allows just the heads that are as close and as fast, and the fit's are among them.
-  prove every other: List<Size> {
-    matching.allows(other)
-      == (plays(layout.heads, beats, speed, other, worst_error)
-        and plays(layout.heads, beats, fit.speed, other, worst_error))
-  }
-
-  prove matching.allows(fit.heads)
-  heads = matching.nearest_heads() else panic("the fit's own heads would do")
+  Fit { speed, heads } = ties.settled_fit(from: ties.slowest_speed(fastest.heads))
   taps = List.filled_by(beats.size, i => {
-    time = matching.delays[heads[i]]
+    time = delay(layout.heads[heads[i]], speed)
     Tap { head: heads[i], delay: time, error: time - beats[i] }
   })
 
   // Heads that fit at two speeds fit at any speed between them.
-  prove every faster in speed..=fit.speed { plays(layout.heads, beats, faster, heads, worst_error) }
+  prove every faster in speed..=fastest.speed {
+    plays(layout.heads, beats, faster, heads, worst_error)
+  }
 
-  Plan { speed, taps, worst_error }
+  plan = Plan { speed, taps, worst_error }
+  prove plan.heads() == heads
+  prove every other: List<Size> {
+    if plan.is_as_good_with(other, layout, beats, speeds) { ties.allows(speed, other) }
+  }
+
+  plan
 }
 
 // Each beat has its own head, and each delay is the first sample by which the tape has reached it.
@@ -121,7 +120,12 @@ pub spec fn Plan.has_nearest_heads(
 }
 
 // No speed gives the plan's heads the same worst error, and less error in total.
-pub spec fn Plan.has_nearest_speed(self, layout: Layout, beats: [Size], speeds: SpeedRange) -> Bool {
+pub spec fn Plan.has_nearest_speed(
+  self,
+  layout: Layout,
+  beats: [Size],
+  speeds: SpeedRange,
+) -> Bool {
   every other in speeds.slowest..=speeds.fastest {
     if plays(layout.heads, beats, other, @heads(), @worst_error) {
       total_error(beats, delays(layout.heads, @speed), @heads())
@@ -148,7 +152,7 @@ spec fn Plan.is_as_good_with(
 spec fn Plan.heads(self) -> [Size] { @taps.map(tap => tap.head) }
 
 type Request { heads: [Cells], beats: [Size] }
-  claim 0 < @beats.size <= @heads.size
+  claim 0 < @beats.size <= @heads.size <= max_heads
   claim every i in 0..@heads.size {
     @heads[i] > 0 and every j in 0..i { @heads[j] < @heads[i] }
   }
@@ -237,24 +241,6 @@ fn Request.place_beats(self, speed: RunningSpeed, tolerance: Size, edit chosen: 
       beats_left -= 1
       chosen[beats_left] = heads_left
     }
-  }
-
-  speed
-}
-
-// Delays are rounded up, so the fastest fit is up to a sample early. This slows it until an echo is
-// about to be too late, which makes a rhythm that the heads can play exactly come out exact.
-fn Request.slowest_speed(self, fit: Fit, slowest: RunningSpeed, tolerance: Size) -> RunningSpeed {
-  proved require slowest <= fit.speed and plays(@heads, @beats, fit.speed, fit.heads, tolerance)
-  claim slowest <= result <= fit.speed and plays(@heads, @beats, result, fit.heads, tolerance)
-
-  var speed = slowest
-  for i, head in fit.heads {
-    invariant every j in 0..i {
-      has_reached(@heads[fit.heads[j]], speed, @beats[j] + tolerance)
-    }
-
-    speed = max(speed, (@heads[head] * steps_per_cell).ceil_div(@beats[i] + tolerance))
   }
 
   speed

@@ -25,7 +25,7 @@ test "a tie goes to the heads that let the tape run fastest" {
 
 test "two beats at the same time get a head each" {
   plan = plan_rhythm(four_heads(), [21_000, 21_000])
-  expect plan.taps.map(tap => (tap.head, tap.error)) == [(2, -3000), (3, 3000)]
+  expect plan.taps.map(tap => (tap.head, tap.error)) == [(2, -3000), (3, 2999)]
 }
 
 test "a beat that's out of reach gets the nearest end of the machine's range" {
@@ -150,6 +150,20 @@ test "no speed gives a plan's heads the same worst error and less in total" (see
 
     expect (errors.max() else 0, errors.sum()) >= planned
   }
+}
+
+// The first beat is so far off that half a million speeds tie. The rest crowd the first heads until
+// the tape is faster, and each small step makes other heads nearer. A planner that took those
+// steps one at a time, or tried every speed, would run out of time.
+test "a dense rhythm on the most heads is planned quickly" {
+  set_time_limit(20s)
+  var rng = random.new(1)
+  first = 1 << 25
+  layout = Layout(1 << 32, [32] + List.filled_by(2047, i => Cells(first + 513 * i)))
+  crowd = List.filled_by(1100, _ => Size(first + 100_000 + rng.below(840_000)))
+  beats = [Size(first * 45 / 100)] + crowd.sorted()
+  plan = plan_rhythm(layout, beats, SpeedRange { slowest: full_speed * 32 / 33 + 1 })
+  expect plan.worst_error == beats[0] - 33
 }
 
 test "no beat passes over a nearer head that's left unused" (seed: u32, speed: RunningSpeed) {

@@ -1,0 +1,141 @@
+// Chooses among the plans that tie for the least worst error, by their error in total.
+part of rhythm
+
+// No heads are within the tolerance at a speed above these, and the chosen ones have to be within
+// it at the fastest.
+type Ties { request: Request, speeds: SpeedRange, tolerance: Size }
+
+// Returns a fit whose total can't be made less by changing just its heads, or just its speed.
+//
+// A better speed can make other heads nearer, so the two take turns. Among heads that are close
+// together that could creep on for thousands of turns, so each also tries a leap, halfway to the
+// last speed that was no better.
+fn Ties.settled_fit(self, from: RunningSpeed) -> Fit {
+  proved require any heads: List<Size> { @allows(from, heads) }
+  claim @has_nearest_heads(result.speed, result.heads)
+  claim @has_nearest_speed(result.speed, result.heads)
+
+  var fit = @nearest_fit(from) else panic("some heads would do")
+  var low = @speeds.slowest, high = @speeds.fastest
+  loop {
+    invariant @has_nearest_heads(fit.speed, fit.heads)
+    invariant @speeds.slowest <= low <= high <= @speeds.fastest
+    decreases @error_of(fit.speed, fit.heads)
+
+    speed = @nearest_speed(fit)
+    if speed == fit.speed { return fit }
+    next = @nearest_fit(speed) else panic("the same heads would do")
+    if next.heads == fit.heads { return next }
+
+    if speed > fit.speed {
+      low = speed
+      if high < speed { high = @speeds.fastest }
+    } else {
+      high = speed
+      if low > speed { low = @speeds.slowest }
+    }
+
+    middle = (low + high) / 2
+    if @nearest_fit(middle) is some(leap) and @total(leap) < @total(next) {
+      fit = leap
+    } else {
+      fit = next
+      if middle > speed { high = middle } else { low = middle }
+    }
+  }
+}
+
+// Returns the heads with the least error in total at this speed.
+fn Ties.nearest_fit(self, speed: RunningSpeed) -> Fit? {
+  proved require @speeds.slowest <= speed <= @speeds.fastest
+  claim if result is some(fit) {
+    fit.speed == speed and @has_nearest_heads(speed, fit.heads)
+  } else {
+    every other: List<Size> { not @allows(speed, other) }
+  }
+
+  matching = Matching {
+    beats: @request.beats,
+    delays: delays(@request.heads, speed),
+    soonest: delays(@request.heads, @speeds.fastest),
+    tolerance: @tolerance,
+  }
+
+  // It allows just the heads that are as close and as fast.
+  prove every other: List<Size> { matching.allows(other) == @allows(speed, other) }
+
+  Fit { speed, heads: try matching.nearest_heads() }
+}
+
+// Returns the speed with the least error in total for a fit's heads, which is its own in a tie.
+fn Ties.nearest_speed(self, fit: Fit) -> RunningSpeed {
+  proved require @allows(fit.speed, fit.heads)
+  claim @has_nearest_speed(result, fit.heads)
+  claim result == fit.speed or @error_of(result, fit.heads) < @error_of(fit.speed, fit.heads)
+
+  speeds = SpeedRange { ..@speeds, slowest: @slowest_speed(fit.heads) }
+  @trim(fit.heads).nearest_speed(speeds, start: fit.speed)
+}
+
+fn Ties.total(self, fit: Fit) -> i128 {
+  proved require @allows(fit.speed, fit.heads)
+  claim result == @error_of(fit.speed, fit.heads)
+
+  @trim(fit.heads).total(fit.speed)
+}
+
+fn Ties.trim(self, chosen: [Size]) -> Trim {
+  proved require @allows(@speeds.fastest, chosen)
+  claim every speed in 1..=full_speed {
+    result.error_at(speed, result.beats.size) == @error_of(speed, chosen)
+  }
+
+  Trim { beats: @request.beats, distances: chosen.map(head => @request.heads[head]) }
+}
+
+// Delays are rounded up, so the fastest fit is up to a sample early. This slows it until an echo is
+// about to be too late, which makes a rhythm that the heads can play exactly come out exact.
+fn Ties.slowest_speed(self, chosen: [Size]) -> RunningSpeed {
+  proved require @allows(@speeds.fastest, chosen)
+  claim @allows(result, chosen)
+  claim every speed: Int {
+    @allows(speed, chosen) == (result <= speed <= @speeds.fastest)
+  }
+
+  Request { heads, beats } = @request
+  var speed = @speeds.slowest
+  for i, head in chosen {
+    invariant every j in 0..i { has_reached(heads[chosen[j]], speed, beats[j] + @tolerance) }
+    invariant every slower in 0..speed { not @allows(slower, chosen) }
+
+    speed = max(speed, (heads[head] * steps_per_cell).ceil_div(beats[i] + @tolerance))
+  }
+
+  speed
+}
+
+// The claims above are written in terms of these definitions.
+
+spec fn Ties.allows(self, speed: Int, chosen: [Size]) -> Bool {
+  @speeds.slowest <= speed <= @speeds.fastest
+    and plays(@request.heads, @request.beats, speed, chosen, @tolerance)
+    and plays(@request.heads, @request.beats, @speeds.fastest, chosen, @tolerance)
+}
+
+spec fn Ties.error_of(self, speed: RunningSpeed, chosen: [Size]) -> Int {
+  claim result >= 0
+
+  total_error(@request.beats, delays(@request.heads, speed), chosen)
+}
+
+spec fn Ties.has_nearest_heads(self, speed: RunningSpeed, chosen: [Size]) -> Bool {
+  @allows(speed, chosen) and every other: List<Size> {
+    if @allows(speed, other) { @error_of(speed, chosen) <= @error_of(speed, other) }
+  }
+}
+
+spec fn Ties.has_nearest_speed(self, speed: RunningSpeed, chosen: [Size]) -> Bool {
+  @allows(speed, chosen) and every other in @speeds.slowest..=@speeds.fastest {
+    if @allows(other, chosen) { @error_of(speed, chosen) <= @error_of(other, chosen) }
+  }
+}

@@ -1,0 +1,101 @@
+// Trims a plan's speed for the least error in total, once each beat has its head.
+//
+// Delays are whole samples, so the total wobbles as the speed rises, and bisecting would miss its
+// least. There can also be half a million speeds to choose from, which is too many to try each.
+import ./layout { max_heads }
+import ./rhythm { RunningSpeed, SpeedRange, delay }
+import ./units { Cells }
+
+part proofs/trim
+
+// Each beat is played by the head that's at its distance.
+pub data Trim { beats: List<Size>, distances: List<Cells> }
+  where beats.size <= max_heads and distances.size == beats.size
+
+// At one speed, the total errors of the echoes that are late, and of those that are early.
+data Trial { speed: RunningSpeed, late: Total, early: Total }
+type Total = i128 where 0 <= it <= i128(max_heads) << 56
+
+fn Trial.total(self) -> i128 { @late + @early }
+
+fn Trial.or_better(self, other: Trial) -> Trial {
+  if other.total() < @total() { other } else { self }
+}
+
+// Returns a speed with the least error in total. That's `start`, unless another has less.
+pub fn Trim.nearest_speed(self, speeds: SpeedRange, start: RunningSpeed) -> RunningSpeed {
+  spec least = @error_at(result, @beats.size)
+  claim @is_never_under(least, speeds.slowest, speeds.fastest)
+  claim result == start
+    or (speeds.slowest <= result <= speeds.fastest and least < @error_at(start, @beats.size))
+
+  // The speeds up to `done` are ruled on. `ahead` has the trials beyond it, with the nearest last.
+  var done = @trial(speeds.slowest), ahead: List<Trial> = [@trial(speeds.fastest)]
+  var best = @trial(start).or_better(done).or_better(ahead[0])
+  while done.speed < speeds.fastest {
+    invariant @is_true(done) and @is_true(best) and speeds.slowest <= done.speed <= speeds.fastest
+    invariant @is_never_under(best.total(), speeds.slowest, done.speed)
+    invariant (ahead.first() else done).speed == speeds.fastest
+    invariant every i, trial in ahead {
+      @is_true(trial)
+        and trial.total() >= best.total()
+        and (done.speed < trial.speed or done.speed == speeds.fastest)
+        and every j in 0..i { trial.speed < ahead[j].speed }
+    }
+
+    invariant best.speed == start
+      or (speeds.slowest <= best.speed <= speeds.fastest
+        and best.total() < @error_at(start, @beats.size))
+
+    decreases (speeds.fastest - done.speed, (ahead.last() else done).speed)
+
+    // Between two speeds, no echo is less late than at the faster, or less early than at the
+    // slower.
+    next = ahead[ahead.size - 1]
+    if next.speed - done.speed <= 1 or next.late + done.early >= best.total() {
+      proof errors_between(self, done.speed, next.speed)
+      done = next
+      _ = ahead.pop()
+    } else {
+      middle = @trial((done.speed + next.speed) / 2)
+      best = best.or_better(middle)
+      ahead.push(middle)
+    }
+  }
+
+  best.speed
+}
+
+pub fn Trim.total(self, speed: RunningSpeed) -> i128 {
+  claim result == @error_at(speed, @beats.size)
+
+  @trial(speed).total()
+}
+
+fn Trim.trial(self, speed: RunningSpeed) -> Trial {
+  claim result.speed == speed and @is_true(result)
+
+  var late: i128 = 0, early: i128 = 0
+  for i, beat in @beats {
+    invariant late == @late_at(speed, i) and late + early == @error_at(speed, i)
+    invariant 0 <= late <= i << 56 and 0 <= early <= i << 56
+
+    error = delay(@distances[i], speed) - beat
+    late += max(error, 0)
+    early += max(-error, 0)
+  }
+
+  Trial { speed, late, early }
+}
+
+// The claims above are written in terms of these definitions.
+
+// How far off the first few beats are at a speed, added up.
+pub spec fn Trim.error_at(self, speed: RunningSpeed, count: Int) -> Int {
+  if not 0 < count <= @beats.size { return 0 }
+  @error_at(speed, count - 1) + (delay(@distances[count - 1], speed) - @beats[count - 1]).abs()
+}
+
+pub spec fn Trim.is_never_under(self, total: Int, from: RunningSpeed, to: RunningSpeed) -> Bool {
+  every speed in from..=to { @error_at(speed, @beats.size) >= total }
+}
