@@ -18,6 +18,7 @@ fn Ties.settled_fit(self, from: RunningSpeed) -> Fit {
   var fit = @nearest_fit(from) else panic("some heads would do")
   var low = @speeds.slowest, high = @speeds.fastest
   loop {
+    // Each turn starts with the best heads for its speed, and ends with less error in total.
     invariant @has_nearest_heads(fit.speed, fit.heads)
     invariant @speeds.slowest <= low <= high <= @speeds.fastest
     decreases @error_of(fit.speed, fit.heads)

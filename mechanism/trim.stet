@@ -29,7 +29,7 @@ pub fn Trim.nearest_speed(self, speeds: SpeedRange, start: RunningSpeed) -> Runn
   claim result == start
     or (speeds.slowest <= result <= speeds.fastest and least < @error_at(start, @beats.size))
 
-  // The speeds up to `done` are ruled on. `ahead` has the trials beyond it, with the nearest last.
+  // The speeds up to `done` are searched. `ahead` has the trials beyond it, with the nearest last.
   var done = @trial(speeds.slowest), ahead: List<Trial> = [@trial(speeds.fastest)]
   var best = @trial(start).or_better(done).or_better(ahead[0])
   while done.speed < speeds.fastest {
@@ -43,14 +43,10 @@ pub fn Trim.nearest_speed(self, speeds: SpeedRange, start: RunningSpeed) -> Runn
         and every j in 0..i { trial.speed < ahead[j].speed }
     }
 
-    invariant best.speed == start
-      or (speeds.slowest <= best.speed <= speeds.fastest
-        and best.total() < @error_at(start, @beats.size))
-
     decreases (speeds.fastest - done.speed, (ahead.last() else done).speed)
 
-    // Between two speeds, no echo is less late than at the faster, or less early than at the
-    // slower.
+    // Between two speeds, each echo is at least as late as at the faster, and at least as early as
+    // at the slower. If that already adds up to the best total, they can all be skipped.
     next = ahead[ahead.size - 1]
     if next.speed - done.speed <= 1 or next.late + done.early >= best.total() {
       proof errors_between(self, done.speed, next.speed)
@@ -77,7 +73,6 @@ fn Trim.trial(self, speed: RunningSpeed) -> Trial {
 
   var late: i128 = 0, early: i128 = 0
   for i, beat in @beats {
-    invariant late == @late_at(speed, i) and late + early == @error_at(speed, i)
     invariant 0 <= late <= i << 56 and 0 <= early <= i << 56
 
     error = delay(@distances[i], speed) - beat

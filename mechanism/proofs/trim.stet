@@ -12,23 +12,13 @@ spec fn Trim.is_true(self, trial: Trial) -> Bool {
     and trial.late + trial.early == @error_at(trial.speed, @beats.size)
 }
 
-proof fn faster_is_sooner(distance: Cells, slow: RunningSpeed, fast: RunningSpeed) {
-  require slow <= fast
-  claim delay(distance, fast) <= delay(distance, slow)
-
-  mul_monotonic(slow, fast, delay(distance, slow))
-}
-
 proof fn faster_is_earlier(trim: Trim, slow: RunningSpeed, fast: RunningSpeed, count: Int) {
   require slow <= fast, 0 <= count <= trim.beats.size
   claim trim.late_at(fast, count) <= trim.late_at(slow, count)
   claim trim.error_at(fast, count) - trim.late_at(fast, count)
     >= trim.error_at(slow, count) - trim.late_at(slow, count)
 
-  if count > 0 {
-    faster_is_earlier(trim, slow, fast, count - 1)
-    faster_is_sooner(trim.distances[count - 1], slow, fast)
-  }
+  if count > 0 { faster_is_earlier(trim, slow, fast, count - 1) }
 }
 
 proof fn errors_between(trim: Trim, slow: RunningSpeed, fast: RunningSpeed) {

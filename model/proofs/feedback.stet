@@ -69,8 +69,6 @@ proof fn sharing_limits_gain(sum: Int, total: Int, pickup: Int, feedback: Int, l
   claim repeat_of(sum, total, pickup, feedback).abs() * unity <= loudest * feedback
 
   returned = sum * pickup / max(total, unity)
-  product_is_within(sum, loudest * max(total, unity), pickup, unity)
-  prove returned.abs() <= loudest * unity
   product_is_within(returned, loudest * unity, feedback, feedback)
 }
 

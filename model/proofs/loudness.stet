@@ -24,7 +24,4 @@ proof fn holds_a_repeat_down(sum: Int, total: Int, pickup: Int, feedback: Int) {
 
   returned = (sum * pickup / shares).abs()
   prove returned * shares <= (sum * pickup).abs()
-  if height > 0 {
-    mul_monotonic(100_000 * height * unity, 998 * (100 * returned - 314 * unity), shares)
-  }
 }
