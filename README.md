@@ -41,6 +41,8 @@ To hear it, `stet build demo/main.stet -o tmp/demo && tmp/demo` writes a tune wi
 
 With four heads, blocks of 256 and the knobs always moving, a sample takes 40 to 70 ns on a shared x86-64 core, or about 0.3% of it at 48 kHz. With both cuts on and a feed for each head, it takes about 25 ns more. bench/main.stet measures that.
 
+A plan for a few heads takes milliseconds at most, and a crowded rhythm on 2,048 heads takes under a second. The slowest that we could make has 2,046 beats whose late and early errors cancel at half a million speeds. It takes half a second on a minute of tape, and 8 s on an hour. The benchmark measures those too.
+
 ## Shaping the repeats
 | Knob | What it does |
 |-|-|

@@ -1,6 +1,6 @@
-// Times the machine on ten minutes of noise at 48 kHz, and times a wipe.
+// Times the machine on ten minutes of noise at 48 kHz, and times a wipe and two hard plans.
 import random
-import tapeecho { Cells, Knob, Layout, Machine, Movement, full_speed, unity }
+import tapeecho { Cells, Knob, Layout, Machine, Movement, SpeedRange, full_speed, unity }
 
 const sample_rate = 48_000
 const seconds = 600
@@ -43,6 +43,16 @@ fn time_wipe(tape_seconds: Size) {
   Console.print("A wipe of {tape_seconds} s of tape: {microseconds} µs")
 }
 
+// The first head's beat is so far off that half a million speeds tie for the worst error. The other
+// heads start at `first`, and play these beats.
+fn time_plan(name: Str, first: Cells, spacing: Cells, beats: [Size]) {
+  layout = Layout(1 << 32, [32] + List.filled_by(2047, i => Cells(first + spacing * i)))
+  speeds = SpeedRange { slowest: full_speed * 32 / 33 + 1 }
+  start = Clock.monotonic()
+  plan = tapeecho.plan_rhythm(layout, [Size(first * 45 / 100)] + beats.sorted(), speeds)
+  Console.print("A plan for {name}: {(Clock.monotonic() - start).ms()} ms ({plan.speed})")
+}
+
 fn main() {
   for (head_count, block_size) in [(1, 256), (4, 256), (16, 256), (4, 1), (4, 48_000)] {
     time_blocks(head_count, block_size)
@@ -53,4 +63,16 @@ fn main() {
   time_blocks(4, 256, feeds + [:bass_cut(128), :treble_cut(2048)])
 
   for tape_seconds in [1, 60] { time_wipe(tape_seconds) }
+
+  var rng = random.new(1)
+  minute = 60 * sample_rate
+  crowded = List.filled_by(1500, _ => Size(minute + 10_000 + rng.below(70_000)))
+  time_plan("a crowded rhythm", minute, 41, crowded)
+
+  // Half of the echoes are late and half are early, so the total is nearly the same at every speed.
+  for minutes in [1, 60] {
+    first = minutes * minute
+    balanced = List.filled_by(2046, i => Size(first / 10 * if i < 1023 { 8 } else { 12 }))
+    time_plan("a balanced one on {minutes} min of tape", first, 1, balanced)
+  }
 }
