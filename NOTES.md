@@ -26,6 +26,7 @@ None.
 - The heads fade out below a 64th of full speed. A stopped tape is silent, records nothing and keeps what it has until it's wiped.
 - A head's level says how much of it is heard, and its feed how much goes back to the record head. A feed is a level from 0 to unity, or follows its head's level, as it does at first. A feed for a missing head is refused.
 - A feed glides as a level does, from where it is. On its way back to following, it makes for where the level is at that moment, so it's there within 512 samples even if the level keeps moving.
+- Each head picks up a whole number of units, so heads whose levels add up to far more than unity magnify that rounding along with the sound. Rule 8 keeps it so, and rule 11 counts from what the heads pick up.
 - When the feeds add up to more than unity, the feedback is divided by that total. Sound on sound adds to the feedback.
 - The bass cut and the treble cut are each off, as they start, or have a corner from 8 to 8,192, in 32,768ths of the sample rate, whatever the tape's speed. They act only on what's fed back, once on each trip, and with both on, both apply.
 - With a corner c, the treble cut multiplies a tone f by 1/√(1 + (f/c)²), and the bass cut by 1/√(1 + (c/f)²). That holds within 0.3 dB at the corner, and within 1 dB for tones up to an eighth of the sample rate that lose less than 30 dB.

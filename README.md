@@ -152,7 +152,7 @@ The last two are proved only for a machine that has never had sound on sound. Wi
 - Whatever a cell's flaws, what it carries over from the last lap loses only what the sound on sound knob takes. New sound adds what it would to an erased cell, unless the tape clips.
 
 **Loudness** (model/loudness.stet)
-- However many heads there are, the output is within 4 units of what exact arithmetic makes of the input, what each head picks up and the knobs.
+- However many heads there are, the output is within 4 units of what exact arithmetic makes of the input, what each head picks up and the knobs, once that's rounded and clipped.
 - So is what's fed back, before the cuts. That a head picks up a sound as loud as it was recorded is only tested.
 - At up to 99.8% feedback, what's fed back is at most 99.8% of what's left when 3.14 units are taken off what the heads return. That the tape's rounding adds less than that, and so that the repeats fade, is only tested.
 
@@ -186,6 +186,8 @@ How the machine sounds is left to tests. The ideal machine shares the real one's
 - The output is exactly that of a second, plain model that shares no code. That's tried with every knob moving, with and without wipes, on small loops and on a studio's loop with six heads, and with the knobs still on 2,048 heads.
 - An echo peaks within a sample of its tape reaching the head, at a steady or a changing speed, and so a plan's errors are the ones that you hear. That's down to a 64th of full speed. The first machine above is among those tried, as is one with a dozen heads on three seconds of tape.
 - Pitch bends with speed, and the splice and the patches are heard at the right times and depths.
+- A loop that's held for 30 laps keeps its height on a worn patch, and the splice's dropout keeps its width.
+- Echoes and repeats come out within 5 units of what the knobs say, on up to 2,048 heads.
 - Resampling errors are 55 dB down on tones of up to 0.2 cycles a cell, and aliasing is 60 dB down.
 - With no feedback, no sound on sound, and each head staying at `unity` or off, four long performances give exactly the samples that they always have.
 - At every corner, a cut's tuning is within 0.3 dB of its curve at the corner, and within 1 dB up to an eighth of the sample rate and 30 dB of loss. Real tones are tried at a few corners.
@@ -193,3 +195,4 @@ How the machine sounds is left to tests. The ideal machine shares the real one's
 - Repeats fade to exact silence at up to 99.8% feedback on a steady tape, with the cuts at the ends of their range, with generated feeds, cuts and speeds, and with both cuts off on generated sounds that fit the heads' spacing. With the feeds and cuts untouched, repeats also fade at 95% while a motor with an inertia of 128 is shaken. A runaway levels off.
 - The motor is at exactly its speed within 18 times its inertia.
 - Taking the heads out of order never gives a closer plan.
+- A crowded rhythm on 2,048 heads is planned quickly.

@@ -1,4 +1,5 @@
 # Reviews
+All five bugs below have since been fixed, and the owner has settled the questions.
 
 ## 2027-01-08, at cf81d83
 I added the package to a project of my own, and called it as a user would. I found two bugs, and the second is slight.
