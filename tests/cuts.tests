@@ -1,6 +1,6 @@
 // The bass cut and the treble cut, as they're heard.
 import tapeecho { Corner, Knob, Layout, Machine, Movement, Sample, full_speed, unity }
-import ./signals { burst, click, four_heads, peak, played, silence, tone }
+import ./signals { burst, click, four_heads, largest_step, peak, played, silence, tone }
 
 fn power(audio: [Sample]) -> F64 { F64(audio.sum(sample => Int(sample).pow(2))) }
 
@@ -56,10 +56,6 @@ test "a cut doesn't hold back the start of a repeat" {
   var machine = Machine(Layout(3000, [1000]), 1, [:feedback(unity), cut])
   repeat = played(edit machine, click(2900))[1900..]
   expect repeat.find_where(sample => Int(sample).abs() > peak(repeat) / 2) is 99 | 100
-}
-
-fn largest_step(audio: [Sample]) -> Int {
-  List.filled_by(audio.size - 1, t => (Int(audio[t + 1]) - audio[t]).abs()).max() else 0
 }
 
 // Plays 9,600 samples of 100 Hz into head 3 at unity feedback, in blocks of this size.

@@ -1,7 +1,7 @@
 // No setting of the feeds and cuts starts a runaway.
 import random
 import tapeecho { Cells, Corner, Knob, Layout, Machine, full_speed, unity }
-import ./signals { burst, peak, played, silence, tone }
+import ./signals { burst, one_head, peak, played, silence, steady, tone }
 
 // This is 99.8% of unity.
 const most_feedback = 32_702
@@ -153,4 +153,17 @@ test "the most heads that a machine can have, all fed back unheard, don't overfl
   var machine = Machine(layout, 1, feeds + unheard + knobs)
   output = played(edit machine, List.filled(3000, i16(-32_768)))
   expect output[200..].all(sample => -24_576 <= sample <= -16_384)
+}
+
+test "a faint repeat is held down at up to 99.8% feedback, and a cut takes one more unit" {
+  (feedback, corner, repeat): (Int, Corner?, Int) = each(
+    (16_384, none, 50),
+    (32_702, none, 96),
+    (32_703, none, 99),
+    (32_702, 8192, 95),
+    (32_703, 8192, 98),
+  )
+
+  var machine = one_head([:feedback(feedback), :treble_cut(corner)])
+  expect played(edit machine, steady(6000, 100) + silence(22_000))[27_000] == repeat
 }

@@ -1,6 +1,8 @@
 // What each knob does to the sound.
 import tapeecho { Layout, Machine, full_speed, unity }
-import ./signals { click, cycles, echo_only, peak, peak_time, played, silence, tone }
+import ./signals {
+  click, cycles, echo_only, one_head, peak, peak_time, played, silence, steady, tone,
+}
 
 test "with the echo off, the input comes through untouched" (input: List<i16>) {
   var machine = Machine(Layout(64, [32]), 1, [:echo(0)])
@@ -125,4 +127,16 @@ test "the most heads that a machine can have don't overflow its mixer" {
   _ = played(edit machine, loudest)
   for head in 0..2048 { machine.turn(:head(head, unity)) }
   expect played(edit machine, loudest[..520]) == loudest[..520]
+}
+
+test "the heads fade out below a 64th of full speed" {
+  (slowdown, height) = each((64, 8000), (128, 4000), (256, 2000))
+  var machine = echo_only(Layout(48_000, [100]), 1, full_speed / slowdown)
+  expect played(edit machine, steady(50_000, 8000))[49_999] == height
+}
+
+test "the record amplifier rounds off a loud sound" {
+  (level, echo): (i16, i16) = each((16_384, 16_384), (24_576, 22_528), (-32_768, -24_576))
+  var machine = one_head([])
+  expect played(edit machine, steady(15_000, level))[14_999] == echo
 }

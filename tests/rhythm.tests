@@ -63,6 +63,13 @@ test "not even by one sample" {
   expect 16_774_421 <= plan.speed <= 16_775_818
 }
 
+test "a beat moves to another head when a better speed makes that one nearer" {
+  layout = Layout(100_000, [240, 24_000, 24_030, 48_000, 60_000])
+  plan = plan_rhythm(layout, [144, 24_080, 48_100, 60_125])
+  expect plan.taps.map(tap => (tap.head, tap.error)) == [(0, 97), (2, 0), (3, 0), (4, 0)]
+  expect plan.speed == 16_742_519
+}
+
 test "errors that add up to more than an Int holds are still planned" {
   layout = Layout(400, List.filled_by(200, i => Cells(32 + i)))
   plan = plan_rhythm(layout, List.filled(199, Size(1 << 56)))

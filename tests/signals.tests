@@ -4,6 +4,8 @@ import tapeecho { Inertia, Knob, Layout, Machine, Sample, Speed, unity }
 
 pub fn silence(size: Size) -> List<Sample> { List.filled(size, i16(0)) }
 
+pub fn steady(size: Size, level: Sample = 16_000) -> List<Sample> { List.filled(size, level) }
+
 // One loud sample, and then silence.
 pub fn click(size: Size) -> List<Sample> { List.filled_by(size, t => i16(Int(t == 0) * 16_000)) }
 
@@ -21,6 +23,11 @@ pub fn burst(size: Size) -> List<Sample> { tone(480, 48, 8000) + silence(size - 
 pub fn four_heads(heard: [Size], knobs: [Knob]) -> Machine {
   levels = List.filled_by(4, head => Knob.head(head, if heard.has(head) { unity } else { 0 }))
   Machine(Layout(48_000, [3000, 6000, 9000, 12_000]), 1, levels + [:dry(0)] + knobs)
+}
+
+// A second of flawless tape at 48 kHz, with no dry signal, and a head a quarter of a second along.
+pub fn one_head(knobs: [Knob]) -> Machine {
+  Machine(Layout(48_000, [12_000]), 1, [:dry(0)] + knobs)
 }
 
 pub fn echo_only(layout: Layout, inertia: Inertia, speed: Speed) -> Machine {
@@ -55,5 +62,19 @@ pub fn peak_time(audio: [Sample]) -> Size {
 pub fn cycles(audio: [Sample]) -> Int {
   var count = 0
   for t in 1..audio.size { count += Int(audio[t - 1] < 0 and audio[t] >= 0) }
+  count
+}
+
+// The furthest that any sample is from the next.
+pub fn largest_step(audio: [Sample]) -> Int {
+  List.filled_by(audio.size - 1, t => (Int(audio[t + 1]) - audio[t]).abs()).max() else 0
+}
+
+pub fn crests(audio: [Sample]) -> Int {
+  var count = 0
+  for t in 1..audio.size - 1 {
+    count += Int(audio[t] > 0 and audio[t - 1] < audio[t] and audio[t] >= audio[t + 1])
+  }
+
   count
 }

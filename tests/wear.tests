@@ -1,8 +1,8 @@
 // The splice and the worn patches, as they're heard.
-import tapeecho { Layout, Level, Machine, Sample, Splice, WornPatch, full_speed, unity }
-import ./signals { click, echo_only, peak, peak_time, played, silence, tone }
-
-fn steady(size: Size, level: Sample = 16_000) -> List<Sample> { List.filled(size, level) }
+import tapeecho { Layout, Level, Machine, Movement, Sample, Splice, WornPatch, full_speed, unity }
+import ./signals {
+  burst, click, crests, echo_only, one_head, peak, peak_time, played, silence, steady, tone,
+}
 
 test "the splice thumps past each head in turn, once in each lap" {
   slowdown = each(1, 3)
@@ -100,4 +100,15 @@ test "new sound over a held loop takes the patch's loss, and the old loses what 
 
   audio = steady(48_000, 8000) + steady(48_000, 4000)
   expect laps(with_patch(unity / 2), kept, audio, 5).map(lap => lap[36_000]) == levels
+}
+
+test "a held loop follows the motor, and comes back an octave lower at half speed" {
+  var machine = one_head([:sound_on_sound(unity)]), audio = burst(193_000)
+  machine.process(edit audio, [Movement { at: 24_000, knob: :speed(full_speed / 2) }])
+  for start in [96_000, 192_000] {
+    sound = audio[start..start + 960]
+    expect crests(sound) == 10 and peak(sound) == 8001
+  }
+
+  expect peak(audio[12_600..=95_900]) == 0 and peak(audio[97_100..=191_900]) == 0
 }

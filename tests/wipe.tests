@@ -1,7 +1,9 @@
 // Wiping the tape.
 import tapeecho { Knob, Layout, Machine, Movement, Sample, Splice, WornPatch, full_speed, unity }
 import ./performance { Nearest, Performance }
-import ./signals { burst, expect_echoes, four_heads, peak, played, silence, tone }
+import ./signals {
+  burst, expect_echoes, four_heads, largest_step, one_head, peak, played, silence, steady, tone,
+}
 
 fn wipe_at(at: Size) -> Movement { Movement { at, knob: :wipe } }
 
@@ -151,4 +153,16 @@ test "every glide and fade carries on through a wipe" {
 test "a machine that's built with a wipe isn't wiped again" {
   expect performed(flawed_machine(32, [:wipe]), burst(900), [])
     == performed(flawed_machine(32, []), burst(900), [])
+}
+
+test "a wipe doesn't click if the echo is turned down 512 samples before it" {
+  input = steady(6000, 8000) + silence(24_000) + steady(6000, 8000) + silence(10_000)
+  output = performed(one_head([:feedback(unity / 2)]), input, [
+    Movement { at: 14_000, knob: :echo(0) },
+    wipe_at(14_512),
+    Movement { at: 14_512, knob: :echo(unity) },
+  ])
+
+  expect output[13_999] == 8000 and largest_step(output[13_000..=41_000]) <= 16
+  expect peak(output[14_511..=41_000]) == 0 and output[45_000] == 8000
 }
