@@ -11,12 +11,13 @@ import ./mechanism/filter
 import ./mechanism/layout
 import ./mechanism/mixer { Mixer }
 import ./mechanism/motor { Motor }
-import ./mechanism/rhythm
 import ./mechanism/tape { Tape }
 import ./mechanism/units
 import ./mechanism/wear
 import ./model/model { Model }
 import ./model/performance { Performance, all_turned, knobs_at, settled, turned, untouched }
+import ./planner/rhythm
+import ./planner/search
 
 part proofs/tapeecho
 
@@ -303,7 +304,7 @@ pub fn plan_rhythm(layout: Layout, beats: [Size], speeds: SpeedRange = SpeedRang
   claim if succeeds { result.has_nearest_heads(layout, beats, speeds) }
   claim if succeeds { result.has_nearest_speed(layout, beats, speeds) }
 
-  rhythm.closest_plan(layout, beats, speeds)
+  search.closest_plan(layout, beats, speeds)
 }
 
 // Returns the knobs that play a plan for this layout: its speed, its heads on, and the rest off.

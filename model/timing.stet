@@ -1,7 +1,7 @@
 // When sound is heard. These are laws of the ideal machine, and so of the real one, for any audio
 // and any knob movements.
-import ../mechanism/rhythm { RunningSpeed, delay }
 import ../mechanism/units { Cells, Speed, steps_per_cell }
+import ../planner/rhythm { RunningSpeed, delay }
 import ../tapeecho { Movement }
 import ./model { Model }
 import ./performance { Performance, all_turned, knobs_at }

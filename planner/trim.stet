@@ -2,9 +2,9 @@
 //
 // Delays are whole samples, so the total wobbles as the speed rises, and bisecting would miss its
 // least. There can also be half a million speeds to choose from, which is too many to try each.
-import ./layout { max_heads }
+import ../mechanism/layout { max_heads }
+import ../mechanism/units { Cells }
 import ./rhythm { RunningSpeed, SpeedRange, delay }
-import ./units { Cells }
 
 part proofs/trim
 

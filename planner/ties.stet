@@ -1,5 +1,5 @@
 // Chooses among the plans that tie for the least worst error, by their error in total.
-part of rhythm
+part of search
 
 // No heads are within the tolerance at a speed above these, and the chosen ones have to be within
 // it at the fastest.

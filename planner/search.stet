@@ -1,47 +1,15 @@
-// Chooses the speed and the heads that come closest to a rhythm.
-import ./layout { Layout, max_heads }
-import ./matching { Matching, total_error }
+// Finds the plan that comes closest to a rhythm. This file finds the least worst error, and the
+// fastest tape that has it. ties.stet then chooses among the plans that are that close.
+import ../mechanism/layout { Layout, max_heads }
+import ../mechanism/units { Cells, Speed, full_speed, steps_per_cell }
+import ./matching { Matching }
+import ./rhythm {
+  Plan, RhythmError, RunningSpeed, SpeedRange, Tap, delay, delays, has_reached, is_impossible,
+  is_near, plays, total_error,
+}
 import ./trim { Trim }
-import ./units { Cells, Speed, full_speed, steps_per_cell }
 
 part ties
-
-pub type RunningSpeed = Int where 1 <= it <= full_speed
-
-// The speeds that a plan may use. A slower tape gives longer delays, but is duller: at an eighth of
-// full speed, it holds about 2.5 kHz of audio that's sampled at 48 kHz. Below a 64th of full speed,
-// the heads fade out too.
-pub data SpeedRange { slowest: RunningSpeed = full_speed / 8, fastest: RunningSpeed = full_speed }
-  where slowest <= fastest
-
-// The head that plays one beat. Times are in samples, and `error` is positive if the echo is late.
-pub data Tap { head: Size, delay: Size, error: Int }
-
-// There's a tap for each beat, in order. `worst_error` is how far off the furthest one is.
-pub data Plan { speed: RunningSpeed, taps: List<Tap>, worst_error: Size }
-
-pub type RhythmError = no_beats | more_beats_than_heads | beats_out_of_order
-
-pub RhythmError is Shown {
-  fn text(self) -> Text {
-    match self {
-      :no_beats => "a rhythm needs a beat"
-      :more_beats_than_heads => "each beat needs a head of its own, and there aren't enough"
-      :beats_out_of_order => "the beats have to be in order of time"
-    }
-  }
-}
-
-// Returns how many samples it takes, at a steady speed, until the tape has gone this far.
-pub fn delay(distance: Cells, speed: RunningSpeed) -> Size {
-  claim (result - 1) * speed < distance * steps_per_cell <= result * speed
-
-  (distance * steps_per_cell).ceil_div(speed)
-}
-
-fn delays(heads: [Cells], speed: RunningSpeed) -> List<Size> {
-  heads.map(distance => delay(distance, speed))
-}
 
 pub fn closest_plan(layout: Layout, beats: [Size], speeds: SpeedRange) -> Plan fails RhythmError {
   claim succeeds == (0 < beats.size <= layout.heads.size and beats.is_sorted())
@@ -86,70 +54,6 @@ pub fn closest_plan(layout: Layout, beats: [Size], speeds: SpeedRange) -> Plan f
 
   plan
 }
-
-// Each beat has its own head, and each delay is the first sample by which the tape has reached it.
-pub spec fn Plan.states_its_errors(self, layout: Layout, beats: [Size]) -> Bool {
-  plays(layout.heads, beats, @speed, @heads(), @worst_error) and every i, tap in @taps {
-    is_near(layout.heads[tap.head], @speed, tap.delay, 0) and tap.delay == beats[i] + tap.error
-  }
-}
-
-// Nothing else is closer, even by a sample.
-pub spec fn Plan.is_closest(self, layout: Layout, beats: [Size], speeds: SpeedRange) -> Bool {
-  is_impossible(layout.heads, beats, speeds.slowest, speeds.fastest, @worst_error - 1)
-}
-
-// If any heads would be as close on a faster tape, so would these.
-pub spec fn Plan.wins_ties(self, layout: Layout, beats: [Size], speeds: SpeedRange) -> Bool {
-  @is_as_good_with(@heads(), layout, beats, speeds)
-}
-
-// The other beats count too. No heads that are as close and as fast have less error in total.
-pub spec fn Plan.has_nearest_heads(
-  self,
-  layout: Layout,
-  beats: [Size],
-  speeds: SpeedRange,
-) -> Bool {
-  times = delays(layout.heads, @speed)
-  every other: List<Size> {
-    if @is_as_good_with(other, layout, beats, speeds) {
-      total_error(beats, times, @heads()) <= total_error(beats, times, other)
-    }
-  }
-}
-
-// No speed gives the plan's heads the same worst error, and less error in total.
-pub spec fn Plan.has_nearest_speed(
-  self,
-  layout: Layout,
-  beats: [Size],
-  speeds: SpeedRange,
-) -> Bool {
-  every other in speeds.slowest..=speeds.fastest {
-    if plays(layout.heads, beats, other, @heads(), @worst_error) {
-      total_error(beats, delays(layout.heads, @speed), @heads())
-        <= total_error(beats, delays(layout.heads, other), @heads())
-    }
-  }
-}
-
-// Whether these heads are within the plan's worst error at its speed, and at any faster one that
-// some heads are.
-spec fn Plan.is_as_good_with(
-  self,
-  chosen: [Size],
-  layout: Layout,
-  beats: [Size],
-  speeds: SpeedRange,
-) -> Bool {
-  every faster in @speed..=speeds.fastest {
-    plays(layout.heads, beats, faster, chosen, @worst_error)
-      or is_impossible(layout.heads, beats, faster, faster, @worst_error)
-  }
-}
-
-spec fn Plan.heads(self) -> [Size] { @taps.map(tap => tap.head) }
 
 type Request { heads: [Cells], beats: [Size] }
   claim 0 < @beats.size <= @heads.size <= max_heads
@@ -244,37 +148,4 @@ fn Request.place_beats(self, speed: RunningSpeed, tolerance: Size, edit chosen: 
   }
 
   speed
-}
-
-// The claims above are written in terms of these definitions.
-
-spec fn has_reached(distance: Int, speed: Int, time: Int) -> Bool {
-  speed * time >= distance * steps_per_cell
-}
-
-// Whether the tape first reaches a head within `tolerance` samples of a beat.
-spec fn is_near(distance: Int, speed: Int, beat: Int, tolerance: Int) -> Bool {
-  has_reached(distance, speed, beat + tolerance)
-    and not has_reached(distance, speed, beat - tolerance - 1)
-}
-
-// Whether each beat has a head that's near it, and is further along than that of the beat before.
-spec fn plays(heads: [Cells], beats: [Size], speed: Int, chosen: [Size], tolerance: Int) -> Bool {
-  chosen.size == beats.size and every i in 0..beats.size {
-    chosen[i] < heads.size
-      and is_near(heads[chosen[i]], speed, beats[i], tolerance)
-      and (i == 0 or chosen[i - 1] < chosen[i])
-  }
-}
-
-spec fn is_impossible(
-  heads: [Cells],
-  beats: [Size],
-  slowest: Int,
-  fastest: Int,
-  tolerance: Int,
-) -> Bool {
-  every speed in slowest..=fastest {
-    every chosen: List<Size> { not plays(heads, beats, speed, chosen, tolerance) }
-  }
 }

@@ -1,5 +1,6 @@
 // Shares out the heads among the beats, once a plan's speed and its worst error are settled.
-import ./layout { max_heads }
+import ../mechanism/layout { max_heads }
+import ./rhythm { errors, total_error }
 
 part proofs/matching
 
@@ -102,15 +103,4 @@ spec fn Matching.fits(self, beat: Int, head: Int) -> Bool {
     and 0 <= head < @delays.size
     and @delays[head] <= @beats[beat] + @tolerance
     and @soonest[head] >= @beats[beat] - @tolerance
-}
-
-// How far off the beats are on these heads, added up.
-pub spec fn total_error(beats: [Size], delays: [Size], chosen: [Size]) -> Int {
-  errors(beats, delays, chosen, 0, beats.size)
-}
-
-spec fn errors(beats: [Size], delays: [Size], chosen: [Size], from: Int, to: Int) -> Int {
-  range_list(from, to).sum(i => {
-    ((delays.get(chosen.get(i) else 0) else 0) - (beats.get(i) else 0)).abs()
-  })
 }
