@@ -1,4 +1,5 @@
-// Shares out the heads among the beats, once a plan's speed and its worst error are settled.
+// Shares out the heads among the beats, for the least error in total at one speed. ties.stet calls
+// this for each speed that it tries.
 import ../mechanism/layout { max_heads }
 import ./rhythm { errors, total_error }
 
@@ -9,9 +10,10 @@ part proofs/matching
 pub data Matching { beats: List<Size>, delays: List<Size>, soonest: List<Size>, tolerance: Size }
   where beats.size <= max_heads and soonest.size == delays.size
 
-// Errors are added up in 128 bits. `too_far` is more than any real total, and stands for no match.
+// A cost is an error, or a total of them, which takes 128 bits. `too_far` is more than any real
+// total, and stands for no match.
 const too_far = i128(max_heads + 1) << 56
-type Total = i128 where 0 <= it <= too_far
+type Cost = i128 where 0 <= it <= too_far
 
 // Gives each beat a head, in order, with the least error in total.
 pub fn Matching.nearest_heads(self) -> List<Size>? {
@@ -62,14 +64,14 @@ pub fn Matching.nearest_heads(self) -> List<Size>? {
 }
 
 // Item [b][h] is the least total error for the first b beats, on the first h heads.
-fn Matching.least_totals(self) -> List<List<Total>> {
+fn Matching.least_totals(self) -> List<List<Cost>> {
   claim result.size == @beats.size + 1 and @is_table(result)
 
-  var least: List<List<Total>> = [List.filled(@delays.size + 1, Total(0))]
+  var least: List<List<Cost>> = [List.filled(@delays.size + 1, Cost(0))]
   for beat in 0..@beats.size {
     invariant least.size == beat + 1 and @is_table(least)
 
-    var row: List<Total> = [too_far]
+    var row: List<Cost> = [too_far]
     row.reserve(@delays.size)
     for head in 0..@delays.size {
       invariant row.size == head + 1 and @follows(least[beat], row, beat)
@@ -83,7 +85,7 @@ fn Matching.least_totals(self) -> List<List<Total>> {
   least
 }
 
-fn Matching.cost(self, beat: Size, head: Size) -> Total {
+fn Matching.cost(self, beat: Size, head: Size) -> Cost {
   require beat < @beats.size, head < @delays.size
 
   (time, delay) = (@beats[beat], @delays[head])

@@ -104,11 +104,15 @@ internal spec fn is_impossible(
   }
 }
 
-// How far off the beats are on these heads, added up.
+// A plan's total error: how far off the beats are on these heads, added up. `delays` has the delay
+// of every head, at the plan's speed.
 internal spec fn total_error(beats: [Size], delays: [Size], chosen: [Size]) -> Int {
+  claim result >= 0
+
   errors(beats, delays, chosen, 0, beats.size)
 }
 
+// The part of that total that comes from some of the beats.
 internal spec fn errors(beats: [Size], delays: [Size], chosen: [Size], from: Int, to: Int) -> Int {
   range_list(from, to).sum(i => {
     ((delays.get(chosen.get(i) else 0) else 0) - (beats.get(i) else 0)).abs()

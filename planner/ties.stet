@@ -12,16 +12,16 @@ type Ties { request: Request, speeds: SpeedRange, tolerance: Size }
 // last speed that was no better.
 fn Ties.settled_fit(self, from: RunningSpeed) -> Fit {
   proved require any heads: List<Size> { @allows(from, heads) }
-  claim @has_nearest_heads(result.speed, result.heads)
-  claim @has_nearest_speed(result.speed, result.heads)
+  claim @has_best_heads(result.speed, result.heads)
+  claim @has_best_speed(result.speed, result.heads)
 
   var fit = @nearest_fit(from) else panic("some heads would do")
   var low = @speeds.slowest, high = @speeds.fastest
   loop {
     // Each turn starts with the best heads for its speed, and ends with less error in total.
-    invariant @has_nearest_heads(fit.speed, fit.heads)
+    invariant @has_best_heads(fit.speed, fit.heads)
     invariant @speeds.slowest <= low <= high <= @speeds.fastest
-    decreases @error_of(fit.speed, fit.heads)
+    decreases total_error(@request.beats, delays(@request.heads, fit.speed), fit.heads)
 
     speed = @nearest_speed(fit)
     if speed == fit.speed { return fit }
@@ -50,7 +50,7 @@ fn Ties.settled_fit(self, from: RunningSpeed) -> Fit {
 fn Ties.nearest_fit(self, speed: RunningSpeed) -> Fit? {
   proved require @speeds.slowest <= speed <= @speeds.fastest
   claim if result is some(fit) {
-    fit.speed == speed and @has_nearest_heads(speed, fit.heads)
+    fit.speed == speed and @has_best_heads(speed, fit.heads)
   } else {
     every other: List<Size> { not @allows(speed, other) }
   }
@@ -71,31 +71,24 @@ fn Ties.nearest_fit(self, speed: RunningSpeed) -> Fit? {
 // Returns the speed with the least error in total for a fit's heads, which is its own in a tie.
 fn Ties.nearest_speed(self, fit: Fit) -> RunningSpeed {
   proved require @allows(fit.speed, fit.heads)
-  claim @has_nearest_speed(result, fit.heads)
-  claim result == fit.speed or @error_of(result, fit.heads) < @error_of(fit.speed, fit.heads)
+  claim @has_best_speed(result, fit.heads)
+  claim result == fit.speed
+    or total_error(@request.beats, delays(@request.heads, result), fit.heads)
+      < total_error(@request.beats, delays(@request.heads, fit.speed), fit.heads)
 
   speeds = SpeedRange { ..@speeds, slowest: @slowest_speed(fit.heads) }
-  @trim(fit.heads).nearest_speed(speeds, start: fit.speed)
+  Trim(@request.heads, @request.beats, fit.heads).nearest_speed(speeds, start: fit.speed)
 }
 
 fn Ties.total(self, fit: Fit) -> i128 {
   proved require @allows(fit.speed, fit.heads)
-  claim result == @error_of(fit.speed, fit.heads)
+  claim result == total_error(@request.beats, delays(@request.heads, fit.speed), fit.heads)
 
-  @trim(fit.heads).total(fit.speed)
+  Trim(@request.heads, @request.beats, fit.heads).total(fit.speed)
 }
 
-fn Ties.trim(self, chosen: [Size]) -> Trim {
-  proved require @allows(@speeds.fastest, chosen)
-  claim every speed in 1..=full_speed {
-    result.error_at(speed, result.beats.size) == @error_of(speed, chosen)
-  }
-
-  Trim { beats: @request.beats, distances: chosen.map(head => @request.heads[head]) }
-}
-
-// Delays are rounded up, so the fastest fit is up to a sample early. This slows it until an echo is
-// about to be too late, which makes a rhythm that the heads can play exactly come out exact.
+// Returns the slowest speed that's allowed for these heads. Below it, an echo would be too late, or
+// the tape slower than the caller's range. It's only one end of the speeds that are searched.
 fn Ties.slowest_speed(self, chosen: [Size]) -> RunningSpeed {
   proved require @allows(@speeds.fastest, chosen)
   claim @allows(result, chosen)
@@ -123,20 +116,23 @@ spec fn Ties.allows(self, speed: Int, chosen: [Size]) -> Bool {
     and plays(@request.heads, @request.beats, @speeds.fastest, chosen, @tolerance)
 }
 
-spec fn Ties.error_of(self, speed: RunningSpeed, chosen: [Size]) -> Int {
-  claim result >= 0
-
-  total_error(@request.beats, delays(@request.heads, speed), chosen)
-}
-
-spec fn Ties.has_nearest_heads(self, speed: RunningSpeed, chosen: [Size]) -> Bool {
+// Whether these heads are allowed at this speed, and no others that are have less error in total.
+spec fn Ties.has_best_heads(self, speed: RunningSpeed, chosen: [Size]) -> Bool {
+  (beats, times) = (@request.beats, delays(@request.heads, speed))
   @allows(speed, chosen) and every other: List<Size> {
-    if @allows(speed, other) { @error_of(speed, chosen) <= @error_of(speed, other) }
+    if @allows(speed, other) {
+      total_error(beats, times, chosen) <= total_error(beats, times, other)
+    }
   }
 }
 
-spec fn Ties.has_nearest_speed(self, speed: RunningSpeed, chosen: [Size]) -> Bool {
+// Whether this speed is allowed for these heads, and no other that is has less error in total.
+spec fn Ties.has_best_speed(self, speed: RunningSpeed, chosen: [Size]) -> Bool {
+  Request { heads, beats } = @request
   @allows(speed, chosen) and every other in @speeds.slowest..=@speeds.fastest {
-    if @allows(other, chosen) { @error_of(speed, chosen) <= @error_of(other, chosen) }
+    if @allows(other, chosen) {
+      total_error(beats, delays(heads, speed), chosen)
+        <= total_error(beats, delays(heads, other), chosen)
+    }
   }
 }

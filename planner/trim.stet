@@ -4,17 +4,31 @@
 // least. There can also be half a million speeds to choose from, which is too many to try each.
 import ../mechanism/layout { max_heads }
 import ../mechanism/units { Cells }
-import ./rhythm { RunningSpeed, SpeedRange, delay }
+import ./rhythm { RunningSpeed, SpeedRange, delay, delays, errors, total_error }
 
 part proofs/trim
 
-// Each beat is played by the head that's at its distance.
-pub data Trim { beats: List<Size>, distances: List<Cells> }
-  where beats.size <= max_heads and distances.size == beats.size
+// Each beat is played by the head that's chosen for it. `distances` saves looking those heads up
+// again for every speed.
+pub type Trim {
+  pub readonly heads: [Cells],
+  pub readonly beats: [Size],
+  pub readonly chosen: [Size],
+  distances: List<Cells>,
+} where beats.size <= max_heads and chosen.size == beats.size and distances.size == beats.size
+  claim every i, head in @chosen { head < @heads.size and @distances[i] == @heads[head] }
+
+pub fn Trim.new(heads: [Cells], beats: [Size], chosen: [Size]) -> Trim {
+  proved require chosen.size == beats.size <= max_heads
+    and every head in chosen { head < heads.size }
+  claim result.heads == heads and result.beats == beats and result.chosen == chosen
+
+  Trim { heads, beats, chosen, distances: chosen.map(head => heads[head]) }
+}
 
 // At one speed, the total errors of the echoes that are late, and of those that are early.
-data Trial { speed: RunningSpeed, late: Total, early: Total }
-type Total = i128 where 0 <= it <= i128(max_heads) << 56
+data Trial { speed: RunningSpeed, late: ErrorSum, early: ErrorSum }
+type ErrorSum = i128 where 0 <= it <= i128(max_heads) << 56
 
 fn Trial.total(self) -> i128 { @late + @early }
 
@@ -24,10 +38,10 @@ fn Trial.or_better(self, other: Trial) -> Trial {
 
 // Returns a speed with the least error in total. That's `start`, unless another has less.
 pub fn Trim.nearest_speed(self, speeds: SpeedRange, start: RunningSpeed) -> RunningSpeed {
-  spec least = @error_at(result, @beats.size)
+  spec least = total_error(@beats, delays(@heads, result), @chosen)
+  spec at_start = total_error(@beats, delays(@heads, start), @chosen)
   claim @is_never_under(least, speeds.slowest, speeds.fastest)
-  claim result == start
-    or (speeds.slowest <= result <= speeds.fastest and least < @error_at(start, @beats.size))
+  claim result == start or (speeds.slowest <= result <= speeds.fastest and least < at_start)
 
   // The speeds up to `done` are searched. `ahead` has the trials beyond it, with the nearest last.
   var done = @trial(speeds.slowest), ahead: List<Trial> = [@trial(speeds.fastest)]
@@ -63,7 +77,7 @@ pub fn Trim.nearest_speed(self, speeds: SpeedRange, start: RunningSpeed) -> Runn
 }
 
 pub fn Trim.total(self, speed: RunningSpeed) -> i128 {
-  claim result == @error_at(speed, @beats.size)
+  claim result == total_error(@beats, delays(@heads, speed), @chosen)
 
   @trial(speed).total()
 }
@@ -74,6 +88,8 @@ fn Trim.trial(self, speed: RunningSpeed) -> Trial {
   var late: i128 = 0, early: i128 = 0
   for i, beat in @beats {
     invariant 0 <= late <= i << 56 and 0 <= early <= i << 56
+    invariant late == @late_at(speed, i)
+    invariant late + early == errors(@beats, delays(@heads, speed), @chosen, 0, i)
 
     error = delay(@distances[i], speed) - beat
     late += max(error, 0)
@@ -83,14 +99,7 @@ fn Trim.trial(self, speed: RunningSpeed) -> Trial {
   Trial { speed, late, early }
 }
 
-// The claims above are written in terms of these definitions.
-
-// How far off the first few beats are at a speed, added up.
-pub spec fn Trim.error_at(self, speed: RunningSpeed, count: Int) -> Int {
-  if not 0 < count <= @beats.size { return 0 }
-  @error_at(speed, count - 1) + (delay(@distances[count - 1], speed) - @beats[count - 1]).abs()
-}
-
+// Whether every one of these speeds has at least this much error in total.
 pub spec fn Trim.is_never_under(self, total: Int, from: RunningSpeed, to: RunningSpeed) -> Bool {
-  every speed in from..=to { @error_at(speed, @beats.size) >= total }
+  every speed in from..=to { total_error(@beats, delays(@heads, speed), @chosen) >= total }
 }

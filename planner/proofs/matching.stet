@@ -1,7 +1,7 @@
 // Why no choice of heads has less error than the table says.
 part of matching
 
-spec fn Matching.is_table(self, least: [List<Total>]) -> Bool {
+spec fn Matching.is_table(self, least: [List<Cost>]) -> Bool {
   least.size <= @beats.size + 1 and every beat, row in least {
     row.size == @delays.size + 1
       and if beat == 0 {
@@ -13,7 +13,7 @@ spec fn Matching.is_table(self, least: [List<Total>]) -> Bool {
 }
 
 // Whether this row of the table, so far, is the one above with one more beat.
-spec fn Matching.follows(self, above: [Total], row: [Total], beat: Size) -> Bool {
+spec fn Matching.follows(self, above: [Cost], row: [Cost], beat: Size) -> Bool {
   beat < @beats.size
     and 0 < row.size <= above.size
     and above.size == @delays.size + 1
@@ -25,7 +25,7 @@ spec fn Matching.follows(self, above: [Total], row: [Total], beat: Size) -> Bool
 
 proof fn nothing_is_less(
   matching: Matching,
-  least: [List<Total>],
+  least: [List<Cost>],
   other: [Size],
   beats: Int,
   heads: Int,
