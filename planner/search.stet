@@ -2,6 +2,7 @@
 // fastest tape that has it. ties.stet then chooses among the plans that are that close.
 import ../mechanism/layout { Layout, max_heads }
 import ../mechanism/units { Cells, Speed, full_speed, steps_per_cell }
+import ./leaps { Leaps }
 import ./matching { Matching }
 import ./rhythm {
   Plan, RhythmError, RunningSpeed, SpeedRange, Tap, delay, delays, has_reached, is_impossible,

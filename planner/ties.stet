@@ -1,26 +1,26 @@
 // Chooses among the plans that tie for the least worst error, by their error in total.
 part of search
 
-// No heads are within the tolerance at a speed above these, and the chosen ones have to be within
-// it at the fastest.
+// `tolerance` is the least worst error, and `speeds` ends at the fastest tape that has it. A tie
+// goes to the heads that let the tape run fastest, so they have to be within it at that speed too.
 type Ties { request: Request, speeds: SpeedRange, tolerance: Size }
 
 // Returns a fit whose total can't be made less by changing just its heads, or just its speed.
 //
 // A better speed can make other heads nearer, so the two take turns. Among heads that are close
-// together that could creep on for thousands of turns, so each also tries a leap, halfway to the
-// last speed that was no better.
+// together that could creep on for thousands of turns, so each also tries a leap further the same
+// way, and keeps it if it's better than the step.
 fn Ties.settled_fit(self, from: RunningSpeed) -> Fit {
   proved require any heads: List<Size> { @allows(from, heads) }
   claim @has_best_heads(result.speed, result.heads)
   claim @has_best_speed(result.speed, result.heads)
 
   var fit = @nearest_fit(from) else panic("some heads would do")
-  var low = @speeds.slowest, high = @speeds.fastest
+  var leaps = Leaps(@speeds)
   loop {
     // Each turn starts with the best heads for its speed, and ends with less error in total.
     invariant @has_best_heads(fit.speed, fit.heads)
-    invariant @speeds.slowest <= low <= high <= @speeds.fastest
+    invariant leaps.allowed == @speeds
     decreases total_error(@request.beats, delays(@request.heads, fit.speed), fit.heads)
 
     speed = @nearest_speed(fit)
@@ -28,20 +28,12 @@ fn Ties.settled_fit(self, from: RunningSpeed) -> Fit {
     next = @nearest_fit(speed) else panic("the same heads would do")
     if next.heads == fit.heads { return next }
 
-    if speed > fit.speed {
-      low = speed
-      if high < speed { high = @speeds.fastest }
-    } else {
-      high = speed
-      if low > speed { low = @speeds.slowest }
-    }
-
-    middle = (low + high) / 2
-    if @nearest_fit(middle) is some(leap) and @total(leap) < @total(next) {
+    leaps.follow_step(from: fit.speed, to: speed)
+    if @nearest_fit(leaps.target()) is some(leap) and @total(leap) < @total(next) {
       fit = leap
     } else {
       fit = next
-      if middle > speed { high = middle } else { low = middle }
+      leaps.rule_out_target(from: speed)
     }
   }
 }
