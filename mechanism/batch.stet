@@ -17,18 +17,34 @@ import ./units {
 
 part proofs/batch
 
-// The arrays are scratch space. Nothing in them lasts from one batch to the next.
+// Each array has an item for each sample of a batch. They're scratch space, and nothing in them
+// lasts from one batch to the next. Sound is in units of 16-bit audio, unless it says otherwise.
 pub type Batch {
-  pub readonly limit: BatchSize,
-  pub readonly distances: List<Cells>,
+  pub readonly limit: BatchSize,        // The most samples that a batch can have.
+  pub readonly distances: List<Cells>,  // Where the heads are.
+
+  // Where each sample left the tape.
   motions: [Motion; max_batch],
+
+  // Totals over the heads: of what each picks up times its level, of what each picks up times its
+  // feed, and of the feeds themselves. `sounds` and `returns` are in 32,768ths of a unit.
   sounds: [Mix; max_batch] = [0; max_batch],
   returns: [Mix; max_batch] = [0; max_batch],
   feeds: [i32; max_batch] = [0; max_batch],
+
+  // The gain that all the heads have at the tape's speed. It's unity, except at a crawl.
   pickups: [NarrowGain; max_batch] = [0; max_batch],
+
+  // What's heard of the tape, before the echo knob.
   echoes: [Signal; max_batch] = [0; max_batch],
+
+  // What's fed back, after the feedback knob. The cuts then shape it in place.
   repeats: [Filtered; max_batch] = [0; max_batch],
+
+  // What the record amplifier makes of the input and the repeats.
   drives: [Drive; max_batch] = [0; max_batch],
+
+  // What one head picks up, on its way into the totals. Each head overwrites the last one's.
   picked: [HeadSignal; max_batch] = [0; max_batch],
 }
 
@@ -43,11 +59,7 @@ pub fn Batch.new(layout: Layout) -> Batch {
   }
 }
 
-pub spec fn Batch.suits(self, length: Cells) -> Bool {
-  @distances.size <= max_heads
-    and every distance in @distances { @limit - 1 + head_width <= distance <= length - head_width }
-}
-
+// Replaces a batch of input with the machine's output.
 pub fn Batch.run(
   edit self,
   edit motor: Motor,
@@ -57,84 +69,53 @@ pub fn Batch.run(
   edit audio: [Sample],
 ) {
   require 1 <= audio.size <= @limit
-  proved require tape.is_ready() and @suits(tape.transport.length)
-  proved require mixer.heads.size == @distances.size and mixer.boosts_no_head()
+  proved require @is_ready_for(tape, mixer)
   claim never panics
+  claim @is_ready_for(tape, mixer) and tape.transport.length == old tape.transport.length
 
   // It does just what the model does, a sample at a time.
-  spec start = Model {
-    heads: old @distances,
-    motor: old motor,
-    mixer: old mixer,
-    cuts: (old cuts).ideal(),
-    strip: old tape.strip,
-  }
-
+  spec start = (old self).model(old motor, old tape, old mixer, old cuts)
   claim every i, input in old audio { audio[i] == start.after(old audio, i).output(input) }
-  claim identical(
-    Model { heads: @distances, motor, mixer, cuts: cuts.ideal(), strip: tape.strip },
-    start.after(old audio, audio.size),
-  )
-  claim tape.is_ready() and tape.transport.length == old tape.transport.length
-  claim mixer.boosts_no_head()
+  claim identical(@model(motor, tape, mixer, cuts), start.after(old audio, audio.size))
 
-  spec model = Model { heads: @distances, motor, mixer, cuts: cuts.ideal(), strip: tape.strip }
   size = audio.size
   tape.roll(edit motor, edit @motions[..size], mixer.sound_on_sound)
-  prove identical(tape.strip, model.advanced().strip)
+  @play_heads(tape, mixer, size)
+  @amplify(mixer.feedback, size)
+  proof plays_as_model(start, old audio, self, tape)
+
+  spec uncut = @repeats[..size]
+  cuts.shape(edit @repeats[..size])
+  @mix(mixer, edit audio)
+  tape.record(@motions[..size], @drives[..size], mixer.sound_on_sound)
+  mixer.glide(u16(size))
+  proof finishes_as_model(start, old audio, self, uncut)
+}
+
+// Fills `sounds`, `returns` and `feeds` from the tape.
+inline fn Batch.play_heads(edit self, tape: Tape, mixer: Mixer, size: BatchSize) {
+  proved require @suits(tape.transport.length)
+  proved require mixer.heads.size == @distances.size and mixer.boosts_no_head()
+  proved require every i in 0..size { @motions[i].transport.length == tape.transport.length }
+  claim never panics
+  claim @has_played(tape, mixer, mixer.heads.size, size)
 
   @sounds[..size].fill(0)
   @returns[..size].fill(0)
   @feeds[..size].fill(0)
   for head, channel in mixer.heads {
-    invariant @has_played(model, audio, head)
+    invariant @has_played(tape, mixer, head, size)
     invariant every i in 0..size {
       @sounds[i].abs() <= head << 32
         and @returns[i].abs() <= head << 32
         and 0 <= @feeds[i] <= head * unity
     }
 
-    prove every i in 0..size {
-      (now, sound) = (during(model, audio, i), tape.sound(@motions[i], @distances[head]))
-      now.total_sound(head + 1) == @sounds[i] + sound * channel.level.at(i)
-        and now.total_return(head + 1) == @returns[i] + sound * channel.feed_at(i)
-        and now.total_feed(head + 1) == @feeds[i] + channel.feed_at(i)
-    } by {
-      head_plays_as_model(model, audio, tape, @motions[..size], head, i)
-    }
-
     if not channel.is_off() { @play(tape, @distances[head], channel, size) }
-  }
-
-  @amplify(mixer.feedback, size)
-  spec unshaped = @repeats[..size]
-  prove every i in 0..size {
-    @echoes[i] == during(model, audio, i).echo() and unshaped[i] == during(model, audio, i).repeat()
-  } by {
-    amplifies_as_model(model, audio, i)
-  }
-
-  cuts.shape(edit @repeats[..size])
-  prove every i in 0..=size { model.cuts.after(unshaped, i) == model.after(audio, i).cuts } by {
-    shapes_as_model(model, audio, unshaped, i)
-  }
-
-  @mix(mixer, edit audio)
-  prove every i in 0..size {
-    audio[i] == model.after(old audio, i).output((old audio)[i])
-      and @drives[i] == during(model, old audio, i).drive((old audio)[i])
-  } by {
-    mixes_as_model(model, old audio, i)
-  }
-
-  tape.record(@motions[..size], @drives[..size], mixer.sound_on_sound)
-  mixer.glide(u16(size))
-  proof {
-    records_as_model(model, old audio, @motions[..size], @drives[..size], size)
-    moves_without_audio(model, old audio, size - 1)
   }
 }
 
+// Adds one head to those totals.
 simd fn Batch.play(edit self, tape: Tape, distance: Cells, channel: Channel, size: BatchSize) {
   proved require distance + head_width <= tape.transport.length and channel.never_boosts()
   proved require every i in 0..size { @motions[i].transport.length == tape.transport.length }
@@ -173,14 +154,11 @@ simd fn Batch.play(edit self, tape: Tape, distance: Cells, channel: Channel, siz
   }
 }
 
-// Works out the echoes and the repeats from what the heads played.
+// Fills `echoes` and `repeats` from the heads' totals.
 simd fn Batch.amplify(edit self, feedback: Fader, size: BatchSize) {
   claim never panics
   claim every i in 0..size {
-    pickup = circuit.pickup_level(@motions[i].speed)
-    @echoes[i] == amplified(@sounds[i] / unity, pickup)
-      and @repeats[i] == repeat_of(@returns[i], @feeds[i], pickup, feedback.at(i))
-      and Int(@repeats[i]).abs() <= max_repeat
+    @has_amplified(feedback, i) and Int(@repeats[i]).abs() <= max_repeat
   }
 
   // Reading the motions would keep the main loop from being vectorized.
@@ -194,6 +172,7 @@ simd fn Batch.amplify(edit self, feedback: Fader, size: BatchSize) {
   }
 }
 
+// Fills `drives`, and replaces the input with the output.
 simd fn Batch.mix(edit self, mixer: Mixer, edit audio: [Sample]) {
   require audio.size <= max_batch
   claim never panics
@@ -207,4 +186,25 @@ simd fn Batch.mix(edit self, mixer: Mixer, edit audio: [Sample]) {
     @drives[i] = circuit.saturated(scaled(input, mixer.send.at(i)) + @repeats[i])
     audio[i] = clipped(scaled(input, mixer.dry.at(i)) + scaled(echo, mixer.echo.at(i)))
   }
+}
+
+// The claims above are written in terms of these definitions, and those in proofs/batch.stet.
+
+pub spec fn Batch.suits(self, length: Cells) -> Bool {
+  @distances.size <= max_heads
+    and every distance in @distances { @limit - 1 + head_width <= distance <= length - head_width }
+}
+
+pub spec fn Batch.is_ready_for(self, tape: Tape, mixer: Mixer) -> Bool {
+  tape.is_ready()
+    and @suits(tape.transport.length)
+    and mixer.heads.size == @distances.size
+    and mixer.boosts_no_head()
+}
+
+// The ideal machine that these parts make up.
+pub spec fn Batch.model(self, motor: Motor, tape: Tape, mixer: Mixer, cuts: Cuts) -> Model {
+  require mixer.heads.size == @distances.size
+
+  Model { heads: @distances, motor, mixer, cuts: cuts.ideal(), strip: tape.strip }
 }

@@ -3,7 +3,7 @@ import ./resample { head_width }
 import ./units { Cells }
 import ./wear { Splice, WornPatch, flaws_fit, is_on_loop }
 
-// The heads' mix goes on in 32 bits, which have room for this many.
+// Once the heads are mixed, their total goes on in 32 bits, which have room for this many.
 pub const max_heads = 2048
 
 // A loop of tape and its playback heads. Each head is given by how far the tape travels from the

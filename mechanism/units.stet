@@ -20,12 +20,13 @@ pub const unity = 1 << 15
 pub type Level = Int where 0 <= it <= unity
 pub type Gain = Int where 0 <= it <= 2 * unity
 
-// The signal path works in 32 bits. A Signal has room for the sum of 2,048 heads.
+// Sound is in 32 bits, in units of 16-bit audio, except while the heads are being mixed. A Signal
+// has room for the sum of 2,048 heads.
 pub type Signal = i32 where -(1 << 28) <= it <= 1 << 28
 pub type NarrowGain = i32 where 0 <= it <= 2 * unity
 
-// A Signal in 32,768ths. The heads are mixed in these, since rounding each head's share would lose
-// a sound that's spread over many.
+// A Signal in 32,768ths of a unit, which takes 64 bits. The heads are mixed in these, since
+// rounding each head's share would lose a sound that's spread over many.
 pub type Mix = Int where -(1 << 43) <= it <= 1 << 43
 
 // Rounds toward zero, so that sound on sound fades to silence and doesn't stick at a faint buzz.
