@@ -4,10 +4,10 @@ import ../model/model { Model, repeat_of }
 import ../model/strip { amplified, limited }
 import ./circuit { Drive }
 import ./cuts { Cuts }
-import ./filter { Filtered, max_repeat }
 import ./layout { Layout, max_heads }
 import ./mixer { Channel, Fader, Mixer, glides_add_up }
 import ./motor { Motor }
+import ./repeats { Filtered, fed_back, max_repeat, shared_return }
 import ./resample { HeadSignal, head_width }
 import ./tape { Motion, Tape, plays_the_strip, recorded_batch }
 import ./transport { Transport }
@@ -165,10 +165,8 @@ simd fn Batch.amplify(edit self, feedback: Fader, size: BatchSize) {
   for i in 0..size { @pickups[i] = circuit.pickup_level(@motions[i].speed) }
   for i in 0..size {
     @echoes[i] = scaled(i32(@sounds[i] / unity), @pickups[i])
-
-    // The heads share the feedback, so that bringing in another one can't start a runaway.
-    returned = @returns[i] * @pickups[i] / max(@feeds[i], unity)
-    @repeats[i] = circuit.fed_back(returned, feedback.at(i))
+    returned = shared_return(@returns[i], @feeds[i], @pickups[i])
+    @repeats[i] = fed_back(returned, feedback.at(i))
   }
 }
 

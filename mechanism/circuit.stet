@@ -1,6 +1,5 @@
 // How the electronics around the heads respond.
-import ./filter { Repeat }
-import ./units { Mix, NarrowGain, Speed, full_speed, unity }
+import ./units { NarrowGain, Speed, full_speed, unity }
 
 // The record amplifier is clean up to half of full scale. Its ceiling leaves the tape room for the
 // ripple that filtering adds to a flattened wave.
@@ -31,20 +30,4 @@ pub fn pickup_level(speed: Speed) -> NarrowGain {
   claim if speed == 0 { result == 0 }
 
   i32(min(speed, crawl) * unity / crawl)
-}
-
-// Repeats are sure to fade at up to this much feedback.
-const fading_feedback = unity * 998 / 1000
-
-// The tape's rounding adds less than this to a sound on one trip, as resample.tests works out.
-const most_rounding = unity * 315 / 100
-
-// Applies the feedback to what the heads return. Rounding could make up what a faint repeat loses,
-// and keep it going for good, so one that has to fade is held down to where that can't happen.
-pub inline fn fed_back(returned: Mix, feedback: NarrowGain) -> Repeat {
-  wanted = returned.abs() * feedback
-  fading = max(returned.abs() - most_rounding, 0) * fading_feedback
-  height =
-    (if feedback <= fading_feedback { min(wanted, fading) } else { wanted }) / (unity * unity)
-  i32(if returned < 0 { -height } else { height })
 }

@@ -1,6 +1,7 @@
 // The bass cut and the treble cut, which shape what's fed back.
 import ../model/cuts { IdealCut, IdealCuts }
-import ./filter { Band, Corner, Filter, Filtered, Repeat, max_repeat }
+import ./filter { Band, Corner, Filter }
+import ./repeats { Filtered, Repeat, max_repeat }
 
 // A turn may have to wait for one fade, and then make its own, and it has 1,024 samples for both.
 const fade_time = 512

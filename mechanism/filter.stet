@@ -1,6 +1,7 @@
 // A one-pole filter, which cuts the bass or the treble by 6 dB an octave beyond its corner.
 import math { pi }
 import ../model/cuts { IdealFilter }
+import ./repeats { Filtered, Repeat, max_repeat, worn_down }
 import ./units { Level, unity }
 
 pub type Band = bass | treble
@@ -9,11 +10,6 @@ pub type Band = bass | treble
 const lowest_corner = 8
 const highest_corner = 8192
 pub type Corner = Int where lowest_corner <= it <= highest_corner
-
-// What the heads feed back is at most twice a Signal. A bass cut can double that at a sharp edge.
-pub const max_repeat = 1 << 29
-pub type Repeat = i32 where -max_repeat <= it <= max_repeat
-pub type Filtered = i32 where -2 * max_repeat <= it <= 2 * max_repeat
 
 // A low corner moves the average by far less than a whole unit in each sample.
 const fine_steps = 1 << 16
@@ -78,9 +74,7 @@ pub inline fn Filter.run(edit self, band: Band, signal: Repeat) -> Filtered {
   gap = input - @average
   @average = input - gap * pole / unity
   output = if band == :treble { @average / fine_steps } else { gap * gain / unity / fine_steps }
-
-  // This wears down a faint repeat even above 99.8% feedback, where `fed_back` doesn't.
-  i32(output - output.sign())
+  i32(worn_down(output))
 }
 
 // Returns the filter that takes over from this one. A tone above the corner is in the average in

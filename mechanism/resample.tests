@@ -26,7 +26,8 @@ test "no row makes any pitch more than 0.052% louder" {
 
 // A head's signal is rounded by up to a half, and so is each cell under it. The record head's carry
 // is within a half of its middle, and counts by how much more one sample is heard than the next.
-// That adds up to most on a slow tape, so this is at a 64th of full speed.
+// That adds up to most on a slow tape, so this is at a 64th of full speed. The margin in
+// repeats.stet rests on this.
 test "rounding adds less than 3.14 units on a trip" {
   set_time_limit(120s)
   for playing in kernel {

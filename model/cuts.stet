@@ -1,6 +1,7 @@
 // Ideal cuts, which the real ones are proved to match. They're never compiled, and their numbers
 // have no limits.
-import ../mechanism/filter { Band, Corner, Filtered, tuning }
+import ../mechanism/filter { Band, Corner, tuning }
+import ../mechanism/repeats { Filtered }
 import ./strip { amplified }
 
 // The average is in 65,536ths.

@@ -35,6 +35,7 @@ pub proof fn repeats_are_as_loud_as_the_knobs_say(now: Model) {
 
 // At up to 99.8% feedback, what's fed back is at most 99.8% of what the heads return, once the 3.14
 // units that the tape's rounding can add are taken off that. So rounding can't keep a repeat going.
+// mechanism/repeats.stet has the whole argument, and says why the machine takes off 3.15.
 pub proof fn repeats_lose_more_than_rounding_adds(now: Model) {
   require now.mixer.feedback.gain * 1000 <= 998 * unity
 

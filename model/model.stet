@@ -65,7 +65,8 @@ pub spec fn Model.repeat(self) -> Int {
 }
 
 // Feeds that add up to more than unity share the feedback. At up to 99.8%, a repeat is no more than
-// 99.8% of what's left when 3.15 units are taken off their return.
+// 99.8% of what's left when 3.15 units are taken off their return. Both numbers are in 32,768ths
+// here, and mechanism/repeats.stet says why they're needed.
 pub spec fn repeat_of(total_return: Int, total_feed: Int, pickup: Int, feedback: Int) -> Int {
   returned = total_return * pickup / max(total_feed, unity)
   wanted = returned * feedback
