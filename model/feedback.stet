@@ -12,13 +12,12 @@ import ./cuts { IdealCut, IdealFilter }
 import ./model { Model, repeat_of }
 import ./performance { Performance, all_turned, knobs_at, settled, turned, untouched }
 import ./strip { amplified }
-import ./timing { during }
 
 part proofs/feedback
 
 // If no feed or cut is ever touched, what's recorded is the input and the echo that's heard, with
-// the feedback shared by the heads' levels, as on a machine that has neither.
-pub proof fn untouched_knobs_change_nothing(
+// the feedback shared by the heads' levels.
+pub proof fn untouched_heads_feed_back_what_is_heard(
   layout: Layout,
   inertia: Inertia,
   knobs: [Knob],
@@ -30,7 +29,7 @@ pub proof fn untouched_knobs_change_nothing(
   require every movement in run.movements { not shapes_repeats(movement.knob) }
   require 0 <= time < run.audio.size
 
-  spec now = during(run, time)
+  spec now = run.during(time)
   spec repeat = repeat_of(
     now.total_sound(now.heads.size),
     total_level(now, now.heads.size),
@@ -45,7 +44,7 @@ pub proof fn untouched_knobs_change_nothing(
   stays_plain(run, time)
   turns_stay_plain(run.after(time), run.movements, time)
   time_keeps_it_plain(run.before(time), run.audio[time])
-  feeds_are_levels(during(run, time), during(run, time).heads.size)
+  feeds_are_levels(run.during(time), run.during(time).heads.size)
 }
 
 // However the feeds are set, all the heads together feed back no more than the loudest would alone.

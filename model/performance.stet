@@ -8,6 +8,8 @@ import ./cuts { IdealCuts, cut_at }
 import ./model { Model }
 import ./strip { blank_strip }
 
+part proofs/performance
+
 // A machine, and what's played into it from then on.
 pub spec data Performance { start: Model, audio: List<Sample>, movements: List<Movement> }
 
@@ -23,10 +25,20 @@ pub spec fn Performance.before(self, time: Int) -> Model {
   all_turned(@after(time), knobs_at(@movements, time))
 }
 
+// The machine during a sample, as its heads play.
+pub spec fn Performance.during(self, time: Int) -> Model { @before(time).advanced() }
+
 // The machine after this many samples.
 pub spec fn Performance.after(self, count: Int) -> Model {
   if not 0 < count <= @audio.size { return @start }
   all_turned(@after(count - 1), knobs_at(@movements, count - 1)).next(@audio[count - 1])
+}
+
+// How many steps of tape the motor pulls after one sample, up to and including another.
+pub spec fn Performance.tape_pulled(self, from: Int, to: Int) -> Int {
+  decreases to - from
+
+  if to <= from { 0 } else { @tape_pulled(from, to - 1) + @during(to).motor.speed }
 }
 
 pub spec fn knobs_at(movements: [Movement], time: Int) -> [Knob] {

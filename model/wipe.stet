@@ -3,11 +3,11 @@
 import ../mechanism/filter { Band }
 import ../mechanism/units { Sample, steps_per_cell }
 import ../tapeecho { Knob, Movement }
+import ./bare { is_bare, moving_keeps_bare, sounds_bare, wiping_leaves_it_bare }
 import ./cuts { IdealCut }
 import ./model { Model }
-import ./performance { Performance, all_turned, knobs_at, turned }
+import ./performance { Performance, all_turned, keeps_its_loop, knobs_at, turned }
 import ./strip { Strip }
-import ./timing { is_bare, moving_keeps_bare, sounds_bare, wiping_leaves_it_bare }
 
 part proofs/wipe
 

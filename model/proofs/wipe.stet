@@ -123,7 +123,7 @@ proof fn stays_silent(run: Performance, wipe: Size, time: Int) {
   require wipe <= time < run.audio.size, every i in wipe..time { run.audio[i] == 0 }
   claim is_silent(run.before(time)) and has_no_thump(run.before(time).strip)
 
-  timing.keeps_its_loop(run, time)
+  keeps_its_loop(run, time)
   if time > wipe {
     stays_silent(run, wipe, time - 1)
     silence_takes_a_step(run.before(time - 1))
