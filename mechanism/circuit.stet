@@ -4,7 +4,7 @@ import ./units { NarrowGain, Speed, full_speed, unity }
 // The record amplifier is clean up to half of full scale. Its ceiling leaves the tape room for the
 // ripple that filtering adds to a flattened wave.
 const knee = 16_384
-const ceiling = 24_576
+pub const ceiling = 24_576
 const bend_width = 2 * (ceiling - knee)
 
 // What the record amplifier puts out.

@@ -17,7 +17,7 @@ pub const trailing_cells = head_width / 2 - 1
 
 // The kernel has a row of weights for each of 1024 positions within a cell.
 const phase_bits = 10
-const phases = 1 << phase_bits
+pub const phases = 1 << phase_bits
 const weight_bits = 14
 
 // In cycles per cell. It's low enough that the kernel has stopped passing anything by 0.5.

@@ -3,45 +3,60 @@
 // A slow tape puts any number of samples in one cell, but each in proportion to the tape that it
 // covers. So a deposit is limited by how far its cell has come through the head. What's carried
 // from one sample to the next cancels out, except where the kernel moves on to another row.
-import ../mechanism/resample { max_weight, phase_of, product_is_within, total_weight, weight_at }
+//
+// No sample that's recorded is louder than the record amplifier's `ceiling`.
+import ../mechanism/circuit { ceiling }
+import ../mechanism/resample {
+  head_width, max_weight, phase_of, phases, product_is_within, total_weight, trailing_cells,
+  weight_at,
+}
 import ../mechanism/units { Speed, steps_per_cell }
 import ./strip { Recording, Strip, cell_of, deposit, weight }
+
+// The largest of the kernel's limits, which is for the cells at a head's center.
+const peak_weight = max_weight(trailing_cells)
+
+// A budget is kept for each cell under the head, and for the one that the next move may bring in.
+const budgeted_cells = head_width + 1
 
 // `point` is where the last sample was recorded.
 pub spec fn has_headroom(strip: Strip, point: Int) -> Bool {
   opaque
 
-  every cell in cell_of(point) - 15..cell_of(point) + 18 { is_in_budget(strip, point, cell) }
+  first = cell_of(point) - trailing_cells
+  every cell in first..first + budgeted_cells { is_in_budget(strip, point, cell) }
 }
 
 spec fn is_in_budget(strip: Strip, point: Int, cell: Int) -> Bool {
   exact = deposit(strip.recordings, cell) * steps_per_cell + strip.carry * weight(point, cell)
-  exact.abs() <= budget(cell - cell_of(point) + 15, point.floor_mod(steps_per_cell))
+  exact.abs() <= budget(cell - cell_of(point) + trailing_cells, point.floor_mod(steps_per_cell))
 }
 
 // The most that the kth cell under the head can hold, times `steps_per_cell`.
 spec fn budget(k: Int, fraction: Int) -> Int {
   opaque
 
-  // This is the sum of `coming_weight` over the places that the cell has been through.
-  passed_weight = total_weight(32) - total_weight(if k < 16 { k + 1 } else { k })
-  (passed_weight + if k < 16 { 14_000 } else { 0 }) * exposure(steps_per_cell)
+  // This is the sum of `coming_weight` over the places that the cell has been through. Once
+  // it has come to the head's center, that sum has had the peak one more time.
+  has_peaked = k <= trailing_cells
+  passed_weight = total_weight(head_width) - total_weight(if has_peaked { k + 1 } else { k })
+  (passed_weight + if has_peaked { peak_weight } else { 0 }) * exposure(steps_per_cell)
     + coming_weight(k) * exposure(fraction)
 }
 
 // The loudest signal over this many steps, and twice the largest carry for each change of row.
-spec fn exposure(steps: Int) -> Int { 24_576 * steps + 2 * steps_per_cell * phase_of(steps) }
+spec fn exposure(steps: Int) -> Int { ceiling * steps + 2 * steps_per_cell * phase_of(steps) }
 
 // A sample is weighed where it ends, which may be one cell further on.
 spec fn coming_weight(k: Int) -> Int { max(weight_limit(k), weight_limit(k - 1)) }
 
 spec fn weight_limit(k: Int) -> Int {
-  if 0 <= k < 32 { max_weight(k) } else { 0 }
+  if 0 <= k < head_width { max_weight(k) } else { 0 }
 }
 
 // The budget pays for a sample that stays in the same cell.
 proof fn pays_within_cell(k: Int, from: Int, to: Int, sample: Int, carry: Int) {
-  require 0 <= from <= to < steps_per_cell, sample.abs() <= 24_576, 0 <= carry < steps_per_cell
+  require 0 <= from <= to < steps_per_cell, sample.abs() <= ceiling, 0 <= carry < steps_per_cell
   claim gained(sample, to - from, carry, weight_at(from, k), weight_at(to, k)).abs()
     <= budget(k, to) - budget(k, from)
 
@@ -50,7 +65,7 @@ proof fn pays_within_cell(k: Int, from: Int, to: Int, sample: Int, carry: Int) {
 
 // It also pays for one that brings the tape to a new cell.
 proof fn pays_across_cells(k: Int, from: Int, to: Int, sample: Int, carry: Int) {
-  require 0 <= to <= from < steps_per_cell, sample.abs() <= 24_576, 0 <= carry < steps_per_cell
+  require 0 <= to <= from < steps_per_cell, sample.abs() <= ceiling, 0 <= carry < steps_per_cell
   claim gained(sample, steps_per_cell + to - from, carry, weight_at(from, k), weight_at(to, k - 1))
       .abs()
     <= budget(k - 1, to) - budget(k, from)
@@ -61,7 +76,7 @@ proof fn pays_across_cells(k: Int, from: Int, to: Int, sample: Int, carry: Int) 
     == coming_weight(k) * (exposure(steps_per_cell) - exposure(from))
       + coming_weight(k - 1) * exposure(to)
 
-  product_is_within(sample * speed, 24_576 * speed, weight_at(to, k - 1), least)
+  product_is_within(sample * speed, ceiling * speed, weight_at(to, k - 1), least)
   product_is_within(
     carry,
     steps_per_cell,
@@ -70,7 +85,7 @@ proof fn pays_across_cells(k: Int, from: Int, to: Int, sample: Int, carry: Int) 
   )
   mul_monotonic(least, coming_weight(k), steps_per_cell - from)
   mul_monotonic(least, coming_weight(k - 1), to)
-  mul_monotonic(phase_of(from), 1023, coming_weight(k))
+  mul_monotonic(phase_of(from), phases - 1, coming_weight(k))
 }
 
 // What one sample adds to a cell's exact deposit, as its weight changes.
@@ -79,14 +94,14 @@ spec fn gained(sample: Int, speed: Int, carry: Int, was: Int, now: Int) -> Int {
 }
 
 proof fn gain_is_limited(sample: Int, speed: Int, carry: Int, was: Int, now: Int, most: Int) {
-  require sample.abs() <= 24_576, speed >= 0, 0 <= carry < steps_per_cell
+  require sample.abs() <= ceiling, speed >= 0, 0 <= carry < steps_per_cell
   require was.abs() <= most, now.abs() <= most
   claim gained(sample, speed, carry, was, now).abs()
-    <= 24_576 * speed * most + if was == now { 0 } else { 2 * steps_per_cell * most }
+    <= ceiling * speed * most + if was == now { 0 } else { 2 * steps_per_cell * most }
 }
 
 proof fn stays_in_budget(strip: Strip, sample: Int, speed: Speed, cell: Int) {
-  require sample.abs() <= 24_576, is_in_budget(strip, strip.position - speed, cell)
+  require sample.abs() <= ceiling, is_in_budget(strip, strip.position - speed, cell)
   claim is_in_budget(strip.recorded(sample, speed), strip.position, cell)
 
   (last, next) = (strip.position - speed, strip.recorded(sample, speed))
@@ -99,22 +114,22 @@ proof fn stays_in_budget(strip: Strip, sample: Int, speed: Speed, cell: Int) {
 
   if cell_of(last) == cell_of(strip.position) {
     prove speed == to - from
-    pays_within_cell(cell - cell_of(last) + 15, from, to, sample, strip.carry)
+    pays_within_cell(cell - cell_of(last) + trailing_cells, from, to, sample, strip.carry)
   } else {
     prove speed == steps_per_cell + to - from
-    pays_across_cells(cell - cell_of(last) + 15, from, to, sample, strip.carry)
+    pays_across_cells(cell - cell_of(last) + trailing_cells, from, to, sample, strip.carry)
   }
 }
 
 pub proof fn recording_keeps_headroom(strip: Strip, sample: Int, speed: Speed) {
-  require sample.abs() <= 24_576, has_headroom(strip, strip.position - speed)
+  require sample.abs() <= ceiling, has_headroom(strip, strip.position - speed)
   claim has_headroom(strip.recorded(sample, speed), strip.position)
 
   next = strip.recorded(sample, speed)
-  prove every cell in strip.next_cell()..strip.next_cell() + 33 {
+  prove every cell in strip.next_cell()..strip.next_cell() + budgeted_cells {
     is_in_budget(next, strip.position, cell)
   } by {
-    if cell < strip.next_cell() + 32 {
+    if cell < strip.next_cell() + head_width {
       stays_in_budget(strip, sample, speed, cell)
     } else {
       nothing_ahead(next.recordings, strip.position, cell)
@@ -134,21 +149,21 @@ pub proof fn blank_has_headroom(strip: Strip) {
 
 pub proof fn deposits_fit(strip: Strip) {
   require has_headroom(strip, strip.position)
-  claim every k in 0..32 {
+  claim every k in 0..head_width {
     deposit(strip.recordings, strip.next_cell() + k).abs() < 1 << 31
   } by {
     product_is_within(
       strip.carry,
       steps_per_cell,
       weight(strip.position, strip.next_cell() + k),
-      14_000,
+      peak_weight,
     )
   }
 }
 
 pub proof fn nothing_ahead(recordings: [Recording], position: Int, cell: Int) {
   require every recording in recordings { recording.position <= position }
-  require cell > cell_of(position) + 16
+  require cell >= cell_of(position) - trailing_cells + head_width
   claim deposit(recordings, cell) == 0
 
   if recordings.size > 0 {
