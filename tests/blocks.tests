@@ -1,26 +1,18 @@
 // Blocks of any size, and the knob movements inside them.
 import tapeecho { Layout, Machine, Movement, Sample, full_speed, unity }
+import ./machines { played, played_in_blocks, played_on_copy }
 import ./performance { Nearest, Performance }
-import ./signals { played, tone }
+import ./signals { tone }
 
 fn new_machine(nearest: Nearest) -> Machine {
   Machine(Layout(nearest + 118, [nearest, nearest + 25, nearest + 86]), 20, [:feedback(unity)])
 }
 
-// Plays blocks of these sizes, and then the rest as one block.
-fn in_blocks(nearest: Nearest, performance: Performance, sizes: [Int]) -> List<Sample> {
-  var machine = new_machine(nearest), audio = copy performance.audio, start = 0
-  for size in sizes + [audio.size] {
-    end = min(start + size, audio.size)
-    movements = performance.movements
-      .filter(movement => start <= movement.at < end)
-      .map(movement => Movement { ..movement, at: movement.at - start })
-
-    machine.process(edit audio[start..end], movements)
-    start = end
-  }
-
-  audio
+fn expect_same_in_blocks(nearest: Nearest, performance: Performance, sizes: [Int]) {
+  Performance { audio, movements } = performance
+  var machine = new_machine(nearest)
+  expect played_in_blocks(edit machine, audio, movements, sizes)
+    == played_on_copy(new_machine(nearest), audio, movements)
 }
 
 test "uneven and empty blocks give the same samples as one block" (
@@ -29,16 +21,14 @@ test "uneven and empty blocks give the same samples as one block" (
   nearest: Nearest,
 ) {
   performance = Performance(seed, 500)
-  expect in_blocks(nearest, performance, sizes.map(size => Int(size)))
-    == in_blocks(nearest, performance, [])
+  expect_same_in_blocks(nearest, performance, sizes.map(size => Int(size)))
 }
 
 test "so do a host's regular blocks" {
   performance = Performance(7, 3000)
   nearest = each(32, 50, 95)
   size = each(1, 2, 31, 64, 441, 1024)
-  expect in_blocks(nearest, performance, List.filled(3000 / size, size))
-    == in_blocks(nearest, performance, [])
+  expect_same_in_blocks(nearest, performance, List.filled(3000 / size, size))
 }
 
 test "so do they while the repeats are being shaped" {
@@ -46,14 +36,12 @@ test "so do they while the repeats are being shaped" {
   performance = Performance(seed, 3000).shaped(seed)
   nearest = each(32, 95)
   size = each(1, 31, 441)
-  expect in_blocks(nearest, performance, List.filled(3000 / size, size))
-    == in_blocks(nearest, performance, [])
+  expect_same_in_blocks(nearest, performance, List.filled(3000 / size, size))
 }
 
 test "so do they when the tape is wiped" (seed: u32, sizes: List<u8>, nearest: Nearest) {
   performance = Performance(seed, 500).shaped(seed).with_wipes(seed)
-  expect in_blocks(nearest, performance, sizes.map(size => Int(size)))
-    == in_blocks(nearest, performance, [])
+  expect_same_in_blocks(nearest, performance, sizes.map(size => Int(size)))
 }
 
 test "a movement is the same as turning the knob just before its sample" (
@@ -70,7 +58,7 @@ test "a movement is the same as turning the knob just before its sample" (
     output.append(played(edit machine, [sample]))
   }
 
-  expect output == in_blocks(nearest, performance, [])
+  expect output == played_on_copy(new_machine(nearest), performance.audio, performance.movements)
 }
 
 test "a bad movement is refused before anything has changed" {

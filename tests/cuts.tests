@@ -1,6 +1,7 @@
 // The bass cut and the treble cut, as they're heard.
 import tapeecho { Corner, Knob, Layout, Machine, Movement, Sample, full_speed, unity }
-import ./signals { burst, click, four_heads, largest_step, peak, played, silence, tone }
+import ./machines { four_head_machine, played, played_in_blocks }
+import ./signals { burst, click, largest_step, peak, silence, tone }
 
 fn power(audio: [Sample]) -> F64 { F64(audio.sum(sample => Int(sample).pow(2))) }
 
@@ -9,7 +10,7 @@ fn losses(period: Int, slowed_by: Int, cuts: [Knob]) -> (F64, F64) {
   trip = 12_000 * slowed_by
   knobs: List<Knob> = [:feedback(unity), :speed(full_speed / slowed_by)]
   input = tone(9600, period, 8000) + silence(4 * trip - 9600)
-  var machine = four_heads([3], knobs + cuts), uncut = four_heads([3], knobs)
+  var machine = four_head_machine([3], knobs + cuts), uncut = four_head_machine([3], knobs)
   output = played(edit machine, input)
   expect output[..2 * trip - 100] == played(edit uncut, input)[..2 * trip - 100]
 
@@ -37,15 +38,15 @@ test "with both cuts on, both apply, whichever corner is higher" {
 }
 
 test "the bass cut keeps an offset from building up" {
-  var machine = four_heads([0], [:feedback(unity * 95 / 100), :bass_cut(128)])
+  var machine = four_head_machine([0], [:feedback(unity * 95 / 100), :bass_cut(128)])
   output = played(edit machine, List.filled(483_000, i16(100)))
   expect output[480_000..].all(sample => 98 <= sample <= 102)
 }
 
 test "the dry signal and sound on sound aren't cut" {
   knobs: List<Knob> = [:sound_on_sound(unity), :dry(each(0, unity))]
-  var machine = four_heads([0], knobs + [:bass_cut(2048), :treble_cut(2048)])
-  var uncut = four_heads([0], knobs)
+  var machine = four_head_machine([0], knobs + [:bass_cut(2048), :treble_cut(2048)])
+  var uncut = four_head_machine([0], knobs)
   output = played(edit machine, burst(144_000))
   expect output == played(edit uncut, burst(144_000)) and peak(output[99_000..]) > 7900
 }
@@ -59,18 +60,10 @@ test "a cut doesn't hold back the start of a repeat" {
 }
 
 // Plays 9,600 samples of 100 Hz into head 3 at unity feedback, in blocks of this size.
-fn low_tone(movements: [Movement], block_size: Size = 36_000) -> List<Sample> {
-  var machine = four_heads([3], [:feedback(unity)]), audio = tone(9600, 480, 8000) + silence(26_400)
-  for start in 0..audio.size by block_size {
-    end = min(start + block_size, audio.size)
-    inside = movements
-      .filter(movement => start <= movement.at < end)
-      .map(movement => Movement { ..movement, at: movement.at - start })
-
-    machine.process(edit audio[start..end], inside)
-  }
-
-  audio
+fn low_tone(movements: [Movement], block_size: Int = 36_000) -> List<Sample> {
+  var machine = four_head_machine([3], [:feedback(unity)])
+  audio = tone(9600, 480, 8000) + silence(26_400)
+  played_in_blocks(edit machine, audio, movements, List.filled(audio.size / block_size, block_size))
 }
 
 test "the bass cut goes on and off without a click, in blocks of any size" {
@@ -126,7 +119,7 @@ test "within 1,024 samples of a turn, it's as if the cut had always been there" 
 
 test "a plan's knobs leave the cuts as they're set" {
   cuts: List<Knob> = [:feedback(unity), :bass_cut(512), :treble_cut(2048)]
-  var machine = four_heads([3], cuts), unplanned = copy machine
+  var machine = four_head_machine([3], cuts), unplanned = copy machine
   plan = tapeecho.plan_rhythm(machine.layout, [12_000])
   for knob in tapeecho.knobs_for(machine.layout, plan) { machine.turn(knob) }
   expect played(edit machine, burst(25_000)) == played(edit unplanned, burst(25_000))

@@ -1,7 +1,9 @@
 // No setting of the feeds and cuts starts a runaway.
 import random
 import tapeecho { Cells, Corner, Knob, Layout, Machine, full_speed, unity }
-import ./signals { burst, one_head, peak, played, silence, steady, tone }
+import ./machines { four_head_layout, one_head_machine, played }
+import ./performance { any_corner }
+import ./signals { burst, peak, silence, steady, tone }
 
 // This is 99.8% of unity.
 const most_feedback = 32_702
@@ -18,12 +20,6 @@ test "a burst fades to exact silence with the cuts at the ends of their range" {
 
   var machine = Machine(Layout(100, [40]), 1, cuts + [:dry(0), :feedback(most_feedback)])
   expect peak(played(edit machine, burst(480_000))[432_000..]) == 0
-}
-
-// Each octave is as likely as the others.
-fn any_cut(edit rng: random.Rng) -> Corner? {
-  octave = 8 << rng.below(10)
-  if rng.below(3) == 0 { none } else { octave + rng.below(octave + 1) }
 }
 
 // Plays silence until the tape has been silent for a long while, and fails if it never is.
@@ -51,8 +47,8 @@ test "a faint noise fades too, with any feeds and cuts at any steady speed" (see
   knobs: List<Knob> = [
     :speed(speed),
     :feedback(most_feedback),
-    :bass_cut(any_cut(edit rng)),
-    :treble_cut(any_cut(edit rng)),
+    :bass_cut(any_corner(edit rng, :by_octave)),
+    :treble_cut(any_corner(edit rng, :by_octave)),
     :feed(0, :level(rng.below(2) * rng.below(unity))),
     :feed(1, :level(unity)),
   ]
@@ -81,7 +77,7 @@ test "a cut doesn't let rounding keep an offset going" {
 test "with both cuts off, a second of 12 kHz doesn't whistle on for five minutes" {
   set_time_limit(120s)
   knobs: List<Knob> = [:dry(0), :speed(full_speed * 3 / 4), :feedback(each(unity * 9 / 10, 32_440))]
-  var machine = Machine(Layout(48_000, [3000, 6000, 9000, 12_000]), 1, knobs)
+  var machine = Machine(four_head_layout(), 1, knobs)
   _ = played(edit machine, silence(1) + tone(48_000, 4, 8000))
 
   // A second is three times as long as the longest trip.
@@ -164,6 +160,6 @@ test "a faint repeat is held down at up to 99.8% feedback, and a cut takes one m
     (32_703, 8192, 98),
   )
 
-  var machine = one_head([:feedback(feedback), :treble_cut(corner)])
+  var machine = one_head_machine([:feedback(feedback), :treble_cut(corner)])
   expect played(edit machine, steady(6000, 100) + silence(22_000))[27_000] == repeat
 }

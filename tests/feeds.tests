@@ -1,9 +1,10 @@
 // Each head's feed, which says how much of it repeats.
 import tapeecho { Knob, Layout, Machine, Movement, Sample, unity }
-import ./signals { burst, expect_echoes, four_heads, played, silence }
+import ./machines { four_head_machine, played }
+import ./signals { burst, expect_echoes, silence }
 
 test "a head can be heard without repeating" {
-  var machine = four_heads([2, 3], [:feedback(unity / 2), :feed(2, :level(0))])
+  var machine = four_head_machine([2, 3], [:feedback(unity / 2), :feed(2, :level(0))])
   expect_echoes(played(edit machine, burst(40_000)), [
     (9000, 8000),
     (12_000, 8000),
@@ -15,9 +16,9 @@ test "a head can be heard without repeating" {
 }
 
 test "a feed can be turned back to following" {
-  var machine = four_heads([2, 3], [:feedback(unity / 2), :feed(2, :level(0))])
-  var audio = burst(26_000), untouched = four_heads([2, 3], [:feedback(unity / 2)])
-  machine.process(edit audio, [Movement { at: 1000, knob: :feed(2, :follow) }])
+  var machine = four_head_machine([2, 3], [:feedback(unity / 2), :feed(2, :level(0))])
+  var untouched = four_head_machine([2, 3], [:feedback(unity / 2)])
+  audio = played(edit machine, burst(26_000), [Movement { at: 1000, knob: :feed(2, :follow) }])
   expect audio == played(edit untouched, burst(26_000))
   expect_echoes(audio, [
     (9000, 8000),
@@ -30,13 +31,13 @@ test "a feed can be turned back to following" {
 
 test "a head can repeat without being heard" {
   var machine =
-    four_heads([0], [:feedback(unity / 2), :feed(0, :level(0)), :feed(3, :level(unity))])
+    four_head_machine([0], [:feedback(unity / 2), :feed(0, :level(0)), :feed(3, :level(unity))])
 
   expect_echoes(played(edit machine, burst(30_000)), [(3000, 8000), (15_000, 4000), (27_000, 2000)])
 }
 
 test "feeds that add up to more than unity share the feedback" {
-  var machine = four_heads([0], [:feedback(unity), :feed(3, :level(unity))])
+  var machine = four_head_machine([0], [:feedback(unity), :feed(3, :level(unity))])
   expect_echoes(played(edit machine, burst(17_000)), [
     (3000, 8000),
     (6000, 4000),
@@ -48,9 +49,9 @@ test "feeds that add up to more than unity share the feedback" {
 
 test "a feed for a head that isn't there is refused, and nothing changes" {
   missing = Knob.feed(4, each(:follow, :level(unity)))
-  expect four_heads([0], [missing]) fails :no_such_head(4)
+  expect four_head_machine([0], [missing]) fails :no_such_head(4)
 
-  var machine = four_heads([0], [:feedback(unity), :feed(3, :level(unity))])
+  var machine = four_head_machine([0], [:feedback(unity), :feed(3, :level(unity))])
   var untouched = copy machine, block = burst(17_000)
   expect machine.turn(missing) fails :no_such_head(4)
   movements = [Movement { at: 0, knob: :feed(3, :follow) }, Movement { at: 9, knob: missing }]
@@ -65,9 +66,7 @@ fn feed_over_time(knobs: [Knob], movements: [Movement]) -> List<Sample> {
   listening: List<Knob> = [:dry(0), :feedback(unity), :feed(0, :level(0)), :head(1, 0)]
   var machine = Machine(Layout(9000, [1500, 3000]), 1, listening + knobs)
   _ = played(edit machine, List.filled(1400, i16(512)) + silence(1700))
-  var audio = silence(2500)
-  machine.process(edit audio, movements)
-  copy audio[1500..]
+  copy played(edit machine, silence(2500), movements)[1500..]
 }
 
 // The tape rounds a ramp's corners a little.
@@ -99,7 +98,7 @@ test "a feed catches up with a level that never rests" {
 
 test "a plan's knobs leave the feeds as they're set" {
   var machine =
-    four_heads([0], [:feedback(unity / 2), :feed(2, :level(0)), :feed(3, :level(unity))])
+    four_head_machine([0], [:feedback(unity / 2), :feed(2, :level(0)), :feed(3, :level(unity))])
   plan = tapeecho.plan_rhythm(machine.layout, [9000])
   for knob in tapeecho.knobs_for(machine.layout, plan) { machine.turn(knob) }
   expect_echoes(played(edit machine, burst(30_000)), [(9000, 8000), (21_000, 4000)])

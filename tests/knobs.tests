@@ -1,8 +1,7 @@
 // What each knob does to the sound.
 import tapeecho { Layout, Machine, full_speed, unity }
-import ./signals {
-  click, cycles, echo_only, one_head, peak, peak_time, played, silence, steady, tone,
-}
+import ./machines { echo_only, one_head_machine, played }
+import ./signals { click, cycles, peak, peak_time, silence, steady, tone }
 
 test "with the echo off, the input comes through untouched" (input: List<i16>) {
   var machine = Machine(Layout(64, [32]), 1, [:echo(0)])
@@ -137,6 +136,6 @@ test "the heads fade out below a 64th of full speed" {
 
 test "the record amplifier rounds off a loud sound" {
   (level, echo): (i16, i16) = each((16_384, 16_384), (24_576, 22_528), (-32_768, -24_576))
-  var machine = one_head([])
+  var machine = one_head_machine([])
   expect played(edit machine, steady(15_000, level))[14_999] == echo
 }

@@ -1,7 +1,8 @@
 // However many heads share the sound or the feedback, it's as loud as the knobs say.
 import random
 import tapeecho { Cells, Gain, Knob, Layout, Level, Machine, Sample, unity }
-import ./signals { peak, played, silence, tone }
+import ./machines { played }
+import ./signals { peak, silence, tone }
 
 test "many quiet heads in phase add up to the whole tone" {
   set_time_limit(120s)

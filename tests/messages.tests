@@ -1,6 +1,7 @@
 // What a caller is told when something is refused.
 import tapeecho { Layout, Movement, plan_rhythm }
-import ./signals { one_head, silence }
+import ./machines { one_head_machine }
+import ./signals { silence }
 
 // What the call fails with, as it's shown, or none if it succeeds.
 fn refusal<E: Shown>(call: fn() fails E) -> Text? {
@@ -14,12 +15,12 @@ test "a layout's refusal names the head that's out of order" {
 }
 
 test "a knob's refusal names the head that's missing" {
-  var machine = one_head([])
+  var machine = one_head_machine([])
   expect refusal(() => machine.turn(:head(1, 0))) == "the machine has no head 1"
 }
 
 test "a block's refusal names the movement that's out of order" {
-  var machine = one_head([]), block = silence(2)
+  var machine = one_head_machine([]), block = silence(2)
   movements = [Movement { at: 1, knob: :echo(0) }, Movement { at: 0, knob: :echo(0) }]
   expect refusal(() => machine.process(edit block, movements))
     == "movement 1 is earlier than the one before it"

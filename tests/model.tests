@@ -4,6 +4,7 @@
 // recorded, and works out each from the history of the samples that touched it.
 import math { pi }
 import tapeecho { Cells, Feed, Knob, Layout, Machine, Splice, WornPatch }
+import ./machines { flawed_layout }
 import ./performance { Nearest, Performance }
 
 const cell_steps = 16_777_216
@@ -236,10 +237,7 @@ test "the machine gives exactly the plain model's samples" (
   thump: i16?,
   nearest: Nearest,
 ) {
-  splice = thump.map(height => Splice { center: 3, reach: 8, thump: height })
-  worn = [WornPatch { center: 90, reach: 20, loss: 20_000 }]
-  layout = Layout(nearest + 69, [nearest, nearest + 15, nearest + 37], splice, worn)
-  expect_as_model(layout, Int(lag) + 1, Performance(seed, 400))
+  expect_as_model(flawed_layout(nearest, thump), Int(lag) + 1, Performance(seed, 400))
 }
 
 test "so does one whose repeats are being shaped" (seed: u32, nearest: Nearest) {
@@ -248,9 +246,7 @@ test "so does one whose repeats are being shaped" (seed: u32, nearest: Nearest) 
 }
 
 test "so does one that's wiped as it plays" (seed: u32, thump: i16, nearest: Nearest) {
-  splice = Splice { center: 3, reach: 8, thump }
-  worn = [WornPatch { center: 90, reach: 20, loss: 20_000 }]
-  layout = Layout(nearest + 69, [nearest, nearest + 15, nearest + 37], splice, worn)
+  layout = flawed_layout(nearest, thump)
   expect_as_model(layout, 50, Performance(seed, 1200).shaped(seed).with_wipes(seed))
 }
 

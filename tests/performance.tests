@@ -58,14 +58,25 @@ fn any_shaping_knob(edit rng: random.Rng, head_count: Size) -> Knob {
   match rng.below(6) {
     0 => :feedback(any_setting(edit rng, 2 * unity))
     1 => :feed(rng.below(head_count), :follow)
-    2 => :bass_cut(any_corner(edit rng))
-    3 => :treble_cut(any_corner(edit rng))
+    2 => :bass_cut(any_corner(edit rng, :toward_ends))
+    3 => :treble_cut(any_corner(edit rng, :toward_ends))
     else => :feed(rng.below(head_count), :level(any_setting(edit rng, unity)))
   }
 }
 
-fn any_corner(edit rng: random.Rng) -> Corner? {
-  if rng.below(3) == 0 { none } else { 8 + any_setting(edit rng, 8184) }
+// Whether corners favor the ends of their range, or each octave is as likely as the others.
+pub type Spread = toward_ends | by_octave
+
+// A third of the time, the cut is off.
+pub fn any_corner(edit rng: random.Rng, spread: Spread) -> Corner? {
+  if rng.below(3) == 0 { return none }
+  match spread {
+    :toward_ends => 8 + any_setting(edit rng, 8184)
+    :by_octave => {
+      octave = 8 << rng.below(10)
+      octave + rng.below(octave + 1)
+    }
+  }
 }
 
 fn any_knob(edit rng: random.Rng, head_count: Size) -> Knob {

@@ -3,46 +3,46 @@ import random
 import tapeecho {
   Cells, Layout, Machine, Plan, RunningSpeed, SpeedRange, Tap, full_speed, knobs_for, plan_rhythm,
 }
-import ./signals { click, peak, peak_time, played }
-
-fn four_heads() -> Layout { Layout(48_000, [3000, 6000, 9000, 12_000]) }
+import ./machines { four_head_layout, played }
+import ./signals { click, peak, peak_time }
 
 test "a rhythm that the heads can play exactly is exact" {
   taps = [Tap { head: 2, delay: 18_000, error: 0 }, Tap { head: 3, delay: 24_000, error: 0 }]
-  expect plan_rhythm(four_heads(), [18_000, 24_000])
+  expect plan_rhythm(four_head_layout(), [18_000, 24_000])
     == Plan { speed: full_speed / 2, taps, worst_error: 0 }
 }
 
 test "one that they can't is early and late by the same amount" {
-  plan = plan_rhythm(four_heads(), [15_000, 24_000])
+  plan = plan_rhythm(four_head_layout(), [15_000, 24_000])
   expect plan.taps.map(tap => (tap.head, tap.error)) == [(1, 600), (2, -600)]
   expect plan.worst_error == 600
 }
 
 test "a tie goes to the heads that let the tape run fastest" {
-  expect plan_rhythm(four_heads(), [12_000, 24_000]).taps.map(tap => tap.head) == [1, 3]
+  expect plan_rhythm(four_head_layout(), [12_000, 24_000]).taps.map(tap => tap.head) == [1, 3]
 }
 
 test "two beats at the same time get a head each" {
-  plan = plan_rhythm(four_heads(), [21_000, 21_000])
+  plan = plan_rhythm(four_head_layout(), [21_000, 21_000])
   expect plan.taps.map(tap => (tap.head, tap.error)) == [(2, -3000), (3, 2999)]
 }
 
 test "a beat that's out of reach gets the nearest end of the machine's range" {
-  expect plan_rhythm(four_heads(), [0]).taps == [Tap { head: 0, delay: 3000, error: 3000 }]
-  expect plan_rhythm(four_heads(), [1 << 56]).worst_error == (1 << 56) - 96_000
+  expect plan_rhythm(four_head_layout(), [0]).taps == [Tap { head: 0, delay: 3000, error: 3000 }]
+  expect plan_rhythm(four_head_layout(), [1 << 56]).worst_error == (1 << 56) - 96_000
 
   longest = Layout(1 << 32, [(1 << 32) - 32])
   expect plan_rhythm(longest, [1 << 56], SpeedRange { slowest: 1 }).worst_error == 32 * full_speed
 }
 
 test "a beat that's out of reach doesn't cost another its nearest head" {
-  expect plan_rhythm(four_heads(), [24_000, 150_000]).taps.map(tap => (tap.head, tap.error))
+  expect plan_rhythm(four_head_layout(), [24_000, 150_000]).taps.map(tap => (tap.head, tap.error))
     == [(0, 0), (3, -54_000)]
 }
 
 test "nor do two beats that pull the speed in opposite ways" {
-  expect plan_rhythm(four_heads(), [3000, 39_000, 81_000]).taps.map(tap => (tap.head, tap.error))
+  expect plan_rhythm(four_head_layout(), [3000, 39_000, 81_000]).taps
+      .map(tap => (tap.head, tap.error))
     == [(0, 13_800), (1, -5400), (3, -13_800)]
 }
 
@@ -58,7 +58,7 @@ test "a beat isn't left late when a slightly faster tape would play it exactly" 
 }
 
 test "not even by one sample" {
-  plan = plan_rhythm(four_heads(), [3000, 12_002])
+  plan = plan_rhythm(four_head_layout(), [3000, 12_002])
   expect plan.taps.map(tap => (tap.head, tap.error)) == [(0, 1), (3, 0)]
   expect 16_774_421 <= plan.speed <= 16_775_818
 }
@@ -78,22 +78,23 @@ test "errors that add up to more than an Int holds are still planned" {
 
 test "a plan keeps to the caller's speeds, though others would be closer" {
   speeds = SpeedRange { slowest: full_speed / 4, fastest: full_speed / 2 }
-  expect plan_rhythm(four_heads(), [4000], speeds).taps
+  expect plan_rhythm(four_head_layout(), [4000], speeds).taps
     == [Tap { head: 0, delay: 6000, error: 2000 }]
-  expect plan_rhythm(four_heads(), [60_000], speeds).taps
+  expect plan_rhythm(four_head_layout(), [60_000], speeds).taps
     == [Tap { head: 3, delay: 48_000, error: -12_000 }]
 }
 
 test "a beat that every head can play goes to the furthest that the speeds allow" {
   head = each(0..4)
   speeds = SpeedRange { fastest: full_speed * (head + 1) / 8 + each(0, full_speed / 9) }
-  expect plan_rhythm(four_heads(), [24_000], speeds).taps == [Tap { head, delay: 24_000, error: 0 }]
+  expect plan_rhythm(four_head_layout(), [24_000], speeds).taps
+    == [Tap { head, delay: 24_000, error: 0 }]
 }
 
 test "a rhythm that can't be planned is refused" {
-  expect plan_rhythm(four_heads(), []) fails :no_beats
-  expect plan_rhythm(four_heads(), [1, 2, 3, 4, 5]) fails :more_beats_than_heads
-  expect plan_rhythm(four_heads(), [2, 1]) fails :beats_out_of_order
+  expect plan_rhythm(four_head_layout(), []) fails :no_beats
+  expect plan_rhythm(four_head_layout(), [1, 2, 3, 4, 5]) fails :more_beats_than_heads
+  expect plan_rhythm(four_head_layout(), [2, 1]) fails :beats_out_of_order
 }
 
 fn rising(edit rng: random.Rng, count: Int, least_gap: Int, spread: Int) -> List<Cells> {

@@ -1,6 +1,6 @@
 // Sounds to play into a machine, and ways to measure what comes out.
 import math { tau }
-import tapeecho { Inertia, Knob, Layout, Machine, Sample, Speed, unity }
+import tapeecho { Sample }
 
 pub fn silence(size: Size) -> List<Sample> { List.filled(size, i16(0)) }
 
@@ -18,26 +18,6 @@ pub fn tone(size: Size, period: Int, amplitude: Int = 10_000) -> List<Sample> {
 
 // Ten cycles of 1 kHz at 48 kHz, and then silence.
 pub fn burst(size: Size) -> List<Sample> { tone(480, 48, 8000) + silence(size - 480) }
-
-// A second of flawless tape at 48 kHz, with no dry signal, and just these of its four heads heard.
-pub fn four_heads(heard: [Size], knobs: [Knob]) -> Machine {
-  levels = List.filled_by(4, head => Knob.head(head, if heard.has(head) { unity } else { 0 }))
-  Machine(Layout(48_000, [3000, 6000, 9000, 12_000]), 1, levels + [:dry(0)] + knobs)
-}
-
-// A second of flawless tape at 48 kHz, with no dry signal, and a head a quarter of a second along.
-pub fn one_head(knobs: [Knob]) -> Machine {
-  Machine(Layout(48_000, [12_000]), 1, [:dry(0)] + knobs)
-}
-
-pub fn echo_only(layout: Layout, inertia: Inertia, speed: Speed) -> Machine {
-  Machine(layout, inertia, [:speed(speed), :dry(0)])
-}
-
-pub fn played(edit machine: Machine, take audio: List<Sample>) -> List<Sample> {
-  machine.process(edit audio)
-  audio
-}
 
 // The audio has echoes of the burst at these times and heights, to within 1%, and nothing else.
 pub fn expect_echoes(take audio: List<Sample>, echoes: [(Int, Int)]) {

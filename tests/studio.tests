@@ -1,6 +1,7 @@
 // Machines of the size that a studio would use, at 48 kHz.
 import tapeecho { Cells, Layout, Machine, Splice, WornPatch, full_speed, unity }
-import ./signals { click, echo_only, peak, peak_time, played, silence }
+import ./machines { echo_only, played }
+import ./signals { click, peak, peak_time, silence }
 
 // A click of 16,000 is filtered twice, which leaves that times the sum of the kernel's squares.
 const click_peak = 12_925

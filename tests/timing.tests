@@ -1,6 +1,7 @@
 // When echoes arrive, and at what pitch.
 import tapeecho { Layout, full_speed }
-import ./signals { click, cycles, echo_only, peak, peak_time, played, silence, tone }
+import ./machines { echo_only, played }
+import ./signals { click, cycles, peak, peak_time, silence, tone }
 
 test "an echo is late by the head's distance over the speed" {
   distance = each(32, 333, 968)

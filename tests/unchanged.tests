@@ -1,6 +1,7 @@
 // With no feedback, no sound on sound, and each head staying at unity or off, the samples are what
 // they've always been. So don't take these fingerprints again.
 import tapeecho { Cells, Knob, Layout, Machine, Sample, Splice, WornPatch }
+import ./machines { played }
 import ./performance { Performance }
 
 fn fingerprint(audio: [Sample]) -> u64 {
@@ -10,7 +11,7 @@ fn fingerprint(audio: [Sample]) -> u64 {
 }
 
 // Every other knob moves, and the tape is wiped.
-fn performed(layout: Layout, heads_off: [Size], seed: u32, quieter: i16 = 1) -> List<Sample> {
+fn plain_echoes(layout: Layout, heads_off: [Size], seed: u32, quieter: i16 = 1) -> List<Sample> {
   head_count = layout.heads.size
   performance = Performance(seed, 30_000, head_count).shaped(seed, head_count).with_wipes(seed)
   movements = performance.movements.filter(movement => {
@@ -18,25 +19,23 @@ fn performed(layout: Layout, heads_off: [Size], seed: u32, quieter: i16 = 1) -> 
   })
 
   var machine = Machine(layout, 200, heads_off.map(head => Knob.head(head, 0)))
-  var audio = performance.audio.map(sample => sample / quieter)
-  machine.process(edit audio, movements)
-  audio
+  played(edit machine, performance.audio.map(sample => sample / quieter), movements)
 }
 
 test "a small loop's plain echoes are the samples that they've always been" {
   layout = Layout(150, [32, 57, 118])
-  expect fingerprint(performed(layout, [], 1)) == 4_234_815_633_040_741_215
-  expect fingerprint(performed(layout, [0, 2], 2)) == 10_376_141_806_490_614_147
+  expect fingerprint(plain_echoes(layout, [], 1)) == 4_234_815_633_040_741_215
+  expect fingerprint(plain_echoes(layout, [0, 2], 2)) == 10_376_141_806_490_614_147
 }
 
 test "so are those of a long loop with flaws" {
   splice = Splice { center: 3000, reach: 100, thump: 1500 }
   worn = [WornPatch { center: 900, reach: 400, loss: 20_000 }]
   layout = Layout(8000, [300, 600, 900, 1200, 5000], splice, worn)
-  expect fingerprint(performed(layout, [1], 3)) == 10_236_557_513_482_859_271
+  expect fingerprint(plain_echoes(layout, [1], 3)) == 10_236_557_513_482_859_271
 }
 
 test "so are those of a quiet sound on many heads" {
   layout = Layout(400, List.filled_by(64, i => Cells(40 + 5 * i)))
-  expect fingerprint(performed(layout, [7, 63], 4, quieter: 256)) == 12_912_471_039_976_027_915
+  expect fingerprint(plain_echoes(layout, [7, 63], 4, quieter: 256)) == 12_912_471_039_976_027_915
 }

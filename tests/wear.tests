@@ -1,8 +1,7 @@
 // The splice and the worn patches, as they're heard.
 import tapeecho { Layout, Level, Machine, Movement, Sample, Splice, WornPatch, full_speed, unity }
-import ./signals {
-  burst, click, crests, echo_only, one_head, peak, peak_time, played, silence, steady, tone,
-}
+import ./machines { echo_only, one_head_machine, played }
+import ./signals { burst, click, crests, peak, peak_time, silence, steady, tone }
 
 test "the splice thumps past each head in turn, once in each lap" {
   slowdown = each(1, 3)
@@ -103,8 +102,9 @@ test "new sound over a held loop takes the patch's loss, and the old loses what 
 }
 
 test "a held loop follows the motor, and comes back an octave lower at half speed" {
-  var machine = one_head([:sound_on_sound(unity)]), audio = burst(193_000)
-  machine.process(edit audio, [Movement { at: 24_000, knob: :speed(full_speed / 2) }])
+  var machine = one_head_machine([:sound_on_sound(unity)])
+  audio =
+    played(edit machine, burst(193_000), [Movement { at: 24_000, knob: :speed(full_speed / 2) }])
   for start in [96_000, 192_000] {
     sound = audio[start..start + 960]
     expect crests(sound) == 10 and peak(sound) == 8001

@@ -1,41 +1,33 @@
 // Wiping the tape.
 import tapeecho { Knob, Layout, Machine, Movement, Sample, Splice, WornPatch, full_speed, unity }
-import ./performance { Nearest, Performance }
-import ./signals {
-  burst, expect_echoes, four_heads, largest_step, one_head, peak, played, silence, steady, tone,
+import ./machines {
+  flawed_layout, four_head_layout, four_head_machine, one_head_machine, played, played_on_copy,
 }
+import ./performance { Nearest, Performance }
+import ./signals { burst, expect_echoes, largest_step, peak, silence, steady, tone }
 
 fn wipe_at(at: Size) -> Movement { Movement { at, knob: :wipe } }
 
-fn performed(
-  take machine: Machine,
-  take audio: List<Sample>,
-  movements: [Movement],
-) -> List<Sample> {
-  machine.process(edit audio, movements)
-  audio
-}
-
 test "a wipe ends the repeats" {
-  machine = four_heads([3], [:feedback(unity / 2)])
-  output = performed(machine, burst(96_000), [wipe_at(18_000)])
+  machine = four_head_machine([3], [:feedback(unity / 2)])
+  output = played_on_copy(machine, burst(96_000), [wipe_at(18_000)])
   expect_echoes(output, [(12_000, 8000)])
   expect peak(output[18_000..]) == 0
-  expect_echoes(performed(machine, burst(30_000), []), [(12_000, 8000), (24_000, 4000)])
+  expect_echoes(played_on_copy(machine, burst(30_000)), [(12_000, 8000), (24_000, 4000)])
 }
 
 test "an echo that's sounding is cut off at that very sample" {
-  machine = four_heads([0, 1, 2, 3], [])
-  output = performed(machine, burst(24_000), [wipe_at(6250)])
-  expect output[..6250] == performed(machine, burst(24_000), [])[..6250]
+  machine = four_head_machine([0, 1, 2, 3], [])
+  output = played_on_copy(machine, burst(24_000), [wipe_at(6250)])
+  expect output[..6250] == played_on_copy(machine, burst(24_000))[..6250]
   expect (output[6249] - 7391).abs() <= 73
   expect peak(output[6250..]) == 0
 }
 
 test "what's played from the wipe on echoes as usual, however the wipe is made" {
-  machine = four_heads([0], [:feedback(unity / 2), :dry(unity)])
+  machine = four_head_machine([0], [:feedback(unity / 2), :dry(unity)])
   input = burst(4000) + burst(11_000)
-  output = performed(machine, input, [wipe_at(4000)])
+  output = played_on_copy(machine, input, [wipe_at(4000)])
   expect output[..480] == input[..480] and output[4000..4480] == input[4000..4480]
   expect_echoes(silence(480) + output[480..], [
     (3000, 8000),
@@ -45,7 +37,7 @@ test "what's played from the wipe on echoes as usual, however the wipe is made" 
     (13_000, 2000),
   ])
 
-  expect performed(machine, input, [wipe_at(4000), wipe_at(4000)]) == output
+  expect played_on_copy(machine, input, [wipe_at(4000), wipe_at(4000)]) == output
 
   var in_two_blocks = copy machine
   first = played(edit in_two_blocks, burst(4000))
@@ -63,38 +55,35 @@ test "nothing is left under the record head, in the cuts or for the next lap" {
   ]
 
   input = tone(20_000, 480, 8000) + silence(130_000)
-  output = performed(four_heads([0], knobs), input, [wipe_at(20_000)])
+  output = played_on_copy(four_head_machine([0], knobs), input, [wipe_at(20_000)])
   expect peak(output[19_000..20_000]) > 4000 and peak(output[20_000..]) == 0
 }
 
 test "a stopped tape can be wiped" {
   stop = Movement { at: 1000, knob: :speed(0) }
   start = Movement { at: 3000, knob: :speed(full_speed) }
-  machine = four_heads([3], [])
-  expect peak(performed(machine, burst(60_000), [stop, wipe_at(2000), start])) == 0
-  expect_echoes(performed(machine, burst(60_000), [stop, start]), [(14_000, 8000)])
+  machine = four_head_machine([3], [])
+  expect peak(played_on_copy(machine, burst(60_000), [stop, wipe_at(2000), start])) == 0
+  expect_echoes(played_on_copy(machine, burst(60_000), [stop, start]), [(14_000, 8000)])
 }
 
 test "the motor carries on through a wipe" {
-  var machine = Machine(Layout(48_000, [3000, 6000, 9000, 12_000]), 4800), audio = silence(4800)
+  var machine = Machine(four_head_layout(), 4800), audio = silence(4800)
   wipes: List<Movement> = each([], [wipe_at(2400)])
   machine.process(edit audio, [Movement { at: 0, knob: :speed(full_speed / 2) }] + wipes)
   expect machine.speed() == 11_474_283
 }
 
 test "a wipe in a block that's refused isn't made" {
-  var machine = four_heads([3], []), block = silence(1000)
+  var machine = four_head_machine([3], []), block = silence(1000)
   first = played(edit machine, burst(1000))
   movements = [wipe_at(10), Movement { at: 20, knob: :head(4, unity) }]
   expect machine.process(edit block, movements) fails :no_such_head(4)
   expect_echoes(first + played(edit machine, silence(20_000)), [(12_000, 8000)])
 }
 
-// The splice lies across the start of the loop.
 fn flawed_machine(nearest: Nearest, knobs: [Knob]) -> Machine {
-  splice = Splice { center: 3, reach: 8, thump: 5000 }
-  worn = [WornPatch { center: 90, reach: 20, loss: 20_000 }]
-  Machine(Layout(nearest + 69, [nearest, nearest + 15, nearest + 37], splice, worn), 50, knobs)
+  Machine(flawed_layout(nearest, thump: 5000), 50, knobs)
 }
 
 test "nothing that was played before a wipe has any effect after it" (
@@ -106,24 +95,25 @@ test "nothing that was played before a wipe has any effect after it" (
   at = 1 + 4 * Int(wait)
   wiping = (movements + [wipe_at(at)]).sorted_by(movement => movement.at)
   machine = flawed_machine(nearest, [:feedback(unity), :bass_cut(8), :treble_cut(64)])
-  expect performed(machine, audio, wiping)[at..]
-    == performed(machine, silence(at) + audio[at..], wiping)[at..]
+  expect played_on_copy(machine, audio, wiping)[at..]
+    == played_on_copy(machine, silence(at) + audio[at..], wiping)[at..]
 }
 
 test "a wipe leaves the splice, and doesn't move the tape" {
   machine = flawed_machine(32, [:dry(0), :speed(full_speed * 3 / 7), :sound_on_sound(unity)])
   at = each(1..300)
-  bare = performed(machine, silence(900), [])
+  bare = played_on_copy(machine, silence(900))
   expect peak(bare[600..]) > 4000
-  expect performed(machine, tone(at, 23) + silence(900 - at), [wipe_at(at)])[at..] == bare[at..]
+  expect played_on_copy(machine, tone(at, 23) + silence(900 - at), [wipe_at(at)])[at..]
+    == bare[at..]
 }
 
 test "the dry signal is untouched, even while it glides" (seed: u32) {
   machine = flawed_machine(32, [:echo(0)])
   Performance { audio, movements } = Performance(seed, 600).with_wipes(seed)
   wiping = movements.filter(movement => movement.knob is not :echo(_))
-  expect performed(machine, audio, wiping)
-    == performed(machine, audio, wiping.filter(movement => movement.knob != :wipe))
+  expect played_on_copy(machine, audio, wiping)
+    == played_on_copy(machine, audio, wiping.filter(movement => movement.knob != :wipe))
 }
 
 // There's nothing on the tape yet, so all that the wipe could change is the knobs. The second turn
@@ -147,17 +137,18 @@ test "every glide and fade carries on through a wipe" {
     + [Movement { at: 50, knob: :bass_cut(none) }, Movement { at: 50, knob: :treble_cut(4096) }]
 
   input = silence(100) + tone(1400, 30, 3000)
-  expect performed(machine, input, turns + [wipe_at(100)]) == performed(machine, input, turns)
+  expect played_on_copy(machine, input, turns + [wipe_at(100)])
+    == played_on_copy(machine, input, turns)
 }
 
 test "a machine that's built with a wipe isn't wiped again" {
-  expect performed(flawed_machine(32, [:wipe]), burst(900), [])
-    == performed(flawed_machine(32, []), burst(900), [])
+  expect played_on_copy(flawed_machine(32, [:wipe]), burst(900))
+    == played_on_copy(flawed_machine(32, []), burst(900))
 }
 
 test "a wipe doesn't click if the echo is turned down 512 samples before it" {
   input = steady(6000, 8000) + silence(24_000) + steady(6000, 8000) + silence(10_000)
-  output = performed(one_head([:feedback(unity / 2)]), input, [
+  output = played_on_copy(one_head_machine([:feedback(unity / 2)]), input, [
     Movement { at: 14_000, knob: :echo(0) },
     wipe_at(14_512),
     Movement { at: 14_512, knob: :echo(unity) },
