@@ -50,7 +50,7 @@ test "every corner's tuning keeps to its curve, and makes no pitch louder" {
   }
 }
 
-test "so do real tones" {
+test "a filter keeps real tones to its curve, and makes none louder" {
   (band, corner) = (each(Band.all), each(8, 100, 2048, 8192))
   for pitch in [2, 250, 260, 4096, corner] {
     expect_on_curve(band, corner, F64(pitch), measured(band, corner, pitch))

@@ -11,7 +11,7 @@ test "the motor makes 63% of a change in one time constant" {
   expect speed_after(0, full_speed, inertia: 4800, samples: 4800) * 100 / full_speed == 63
 }
 
-test "it does so for a small change too, up or down, however heavy it is" {
+test "the motor makes 63% of a small change in one time constant, up or down, however heavy it is" {
   inertia = each(128, 4800, 48_000, 480_000)
   change = each(-1, 1) * full_speed / each(2, 200, 1000, 10_000)
   from = full_speed / 2

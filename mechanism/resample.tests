@@ -1,6 +1,6 @@
 import ./units { clipped, full_speed }
 
-test "every row adds up to 1, and can't overflow a playback head" {
+test "every row of the kernel adds up to 1, and can't overflow a playback head" {
   for weights in kernel {
     expect weights.sum(weight => Int(weight)) == 1 << weight_bits
     expect weights.sum(weight => Int(weight).abs()) * 32_768 < 1 << 31
@@ -8,7 +8,7 @@ test "every row adds up to 1, and can't overflow a playback head" {
 }
 
 // Recording and playing each use a row, so a repeat gains at most 0.11% on its trip.
-test "no row makes any pitch more than 0.052% louder" {
+test "no row of the kernel makes any pitch more than 0.052% louder" {
   for step in 0..=100 {
     angles = List.filled_by(head_width, k => tau * F64(k * step) / 200.0)
     (cosines, sines) = (angles.map(angle => angle.cos()), angles.map(angle => angle.sin()))

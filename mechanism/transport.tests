@@ -1,4 +1,4 @@
-test "the position is the sum of the speeds, around the loop" (speeds: List<Speed>) {
+test "the tape's position is the sum of the speeds, around the loop" (speeds: List<Speed>) {
   var transport = Transport.new(3), cells_passed = 0
   for speed in speeds { cells_passed += Int(transport.advance(speed)) }
   expect cells_passed == speeds.sum() / steps_per_cell

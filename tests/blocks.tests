@@ -24,14 +24,14 @@ test "uneven and empty blocks give the same samples as one block" (
   expect_same_in_blocks(nearest, performance, sizes.map(size => Int(size)))
 }
 
-test "so do a host's regular blocks" {
+test "a host's regular blocks give the same samples as one block" {
   performance = Performance(7, 3000)
   nearest = each(32, 50, 95)
   size = each(1, 2, 31, 64, 441, 1024)
   expect_same_in_blocks(nearest, performance, List.filled(3000 / size, size))
 }
 
-test "so do they while the repeats are being shaped" {
+test "block sizes change no sample while the feeds and cuts are turned" {
   seed = u32(each(1..=3))
   performance = Performance(seed, 3000).shaped(seed)
   nearest = each(32, 95)
@@ -39,7 +39,11 @@ test "so do they while the repeats are being shaped" {
   expect_same_in_blocks(nearest, performance, List.filled(3000 / size, size))
 }
 
-test "so do they when the tape is wiped" (seed: u32, sizes: List<u8>, nearest: Nearest) {
+test "block sizes change no sample when the tape is wiped" (
+  seed: u32,
+  sizes: List<u8>,
+  nearest: Nearest,
+) {
   performance = Performance(seed, 500).shaped(seed).with_wipes(seed)
   expect_same_in_blocks(nearest, performance, sizes.map(size => Int(size)))
 }

@@ -1,5 +1,5 @@
 // The bass cut and the treble cut, as they're heard.
-import tapeecho { Corner, Knob, Layout, Machine, Movement, Sample, full_speed, unity }
+import tapeecho { Cells, Corner, Knob, Layout, Machine, Movement, Sample, full_speed, unity }
 import ./machines { four_head_machine, played, played_in_blocks }
 import ./signals { burst, click, largest_step, peak, silence, tone }
 
@@ -20,13 +20,13 @@ fn losses(period: Int, slowed_by: Int, cuts: [Knob]) -> (F64, F64) {
   (10.0 * (first / second).log10(), 10.0 * (first / third).log10())
 }
 
-test "a tone at the corner loses 3 dB on each trip after the first, at any speed" {
+test "a tone at a cut's corner loses 3 dB on each trip after the first, at any speed" {
   (cut, period) = each((Knob.treble_cut(2048), 16), (Knob.bass_cut(128), 256))
   (second, third) = losses(period, each(1, 2), [cut])
   expect (second - 3.0).abs() <= 0.3 and (third - 6.0).abs() <= 0.6
 }
 
-test "two octaves below the bass cut, it loses 12.3 dB" {
+test "a tone two octaves below the bass cut loses 12.3 dB" {
   expect (losses(1024, 1, [:bass_cut(128)]).0 - 12.3).abs() <= 1.0
 }
 
@@ -83,7 +83,7 @@ test "the bass cut goes on and off without a click, in blocks of any size" {
 }
 
 // The tone's own steps are up to 105.
-test "no turn clicks, even during another, and a cut that's off again changes nothing" {
+test "no turn of a cut clicks, even during another, and one that's off again changes nothing" {
   is_bass = each(false, true)
   first: Corner = each(8, 8192)
   wait = each(1, 300, 2000)
@@ -101,8 +101,9 @@ fn turn_cut(is_bass: Bool, corner: Corner?) -> Knob {
   if is_bass { :bass_cut(corner) } else { :treble_cut(corner) }
 }
 
-// The lowest corner takes longer than that to forget how it began, as it does when a tone begins.
-test "within 1,024 samples of a turn, it's as if the cut had always been there" {
+// The lowest corner takes longer than 1,024 samples to forget how it began, as it does when a tone
+// begins.
+test "within 1,024 samples of turning a cut, it's as if it had always been there" {
   is_bass = each(false, true)
   (corner, tolerance) = each((8192, 0), (128, 1), (8, 400))
   turn = turn_cut(is_bass, corner)
@@ -123,4 +124,15 @@ test "a plan's knobs leave the cuts as they're set" {
   plan = tapeecho.plan_rhythm(machine.layout, [12_000])
   for knob in tapeecho.knobs_for(machine.layout, plan) { machine.turn(knob) }
   expect played(edit machine, burst(25_000)) == played(edit unplanned, burst(25_000))
+}
+
+test "the most heads that a machine can have, all fed back unheard, don't overflow the cuts" {
+  set_time_limit(120s)
+  layout = Layout(2200, List.filled_by(2048, i => Cells(100 + i)))
+  feeds = List.filled_by(2048, head => Knob.feed(head, :level(unity)))
+  unheard = List.filled_by(2047, i => Knob.head(i + 1, 0))
+  knobs: List<Knob> = [:feedback(2 * unity), :dry(0), :treble_cut(8192), :bass_cut(8)]
+  var machine = Machine(layout, 1, feeds + unheard + knobs)
+  output = played(edit machine, List.filled(3000, i16(-32_768)))
+  expect output[200..].all(sample => -24_576 <= sample <= -16_384)
 }

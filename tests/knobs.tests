@@ -47,44 +47,6 @@ test "repeats keep the pitch that a change of speed gave them" {
   }
 }
 
-test "below unity, the repeats fade to exact silence, with any number of heads" {
-  heads: List<tapeecho.Cells> = [32, 41, 67]
-  speed = full_speed * each(37, 100) / 100
-  var machine =
-    Machine(Layout(100, heads[..each(1, 3)]), 1, [:speed(speed), :feedback(unity * 95 / 100)])
-
-  _ = played(edit machine, tone(2000, 150, 32_767))
-  expect peak(played(edit machine, silence(24_000))[23_000..]) == 0
-}
-
-// The tape passes this pitch, of about 0.3 cycles a cell, most strongly.
-test "a loud repeat still fades to silence at 99.8% of unity" {
-  var machine = Machine(Layout(100, [40]), 1, [:feedback(unity * 998 / 1000)])
-  fast_tone = tone(120, 10, 16_000)
-  _ = played(edit machine, List.filled_by(40, t => fast_tone[3 * t]))
-  expect peak(played(edit machine, silence(240_000))[239_000..]) == 0
-}
-
-test "repeats fade however a sluggish motor is shaken" {
-  (slow, hold) = (full_speed / each(4, 1000), each(1, 8, 40, 160, 640))
-  var machine = Machine(Layout(100, [40]), 128, [:feedback(unity * 95 / 100)])
-  _ = played(edit machine, tone(400, 7, 16_000))
-  for turn in 0..24_000 / hold {
-    machine.turn(:speed(if turn % 2 == 0 { slow } else { full_speed }))
-    _ = played(edit machine, silence(hold))
-  }
-
-  machine.turn(:speed(full_speed))
-  expect peak(played(edit machine, silence(500))) == 0
-}
-
-test "runaway feedback levels off at the amplifier's ceiling" {
-  var machine = Machine(Layout(100, [50]), 1, [:feedback(2 * unity)])
-  sign = each(-1, 1)
-  _ = played(edit machine, List.filled(100, i16(sign * 100)))
-  expect played(edit machine, silence(2000))[1500..].all(sample => sample == sign * 24_576)
-}
-
 test "with every knob at its top, the output clips and doesn't wrap" {
   top = 2 * unity
   knobs: List<tapeecho.Knob> = [

@@ -240,17 +240,24 @@ test "the machine gives exactly the plain model's samples" (
   expect_as_model(flawed_layout(nearest, thump), Int(lag) + 1, Performance(seed, 400))
 }
 
-test "so does one whose repeats are being shaped" (seed: u32, nearest: Nearest) {
+test "the machine gives the plain model's samples while the feeds and cuts are turned" (
+  seed: u32,
+  nearest: Nearest,
+) {
   layout = Layout(nearest + 69, [nearest, nearest + 15, nearest + 37])
   expect_as_model(layout, 50, Performance(seed, 1200).shaped(seed))
 }
 
-test "so does one that's wiped as it plays" (seed: u32, thump: i16, nearest: Nearest) {
+test "the machine gives the plain model's samples when it's wiped as it plays" (
+  seed: u32,
+  thump: i16,
+  nearest: Nearest,
+) {
   layout = flawed_layout(nearest, thump)
   expect_as_model(layout, 50, Performance(seed, 1200).shaped(seed).with_wipes(seed))
 }
 
-test "so does a studio's machine, for more than a lap in one block" {
+test "a studio's machine gives the plain model's samples, for more than a lap in one block" {
   set_time_limit(120s)
   splice = Splice { center: 30_000, reach: 100, thump: 1500 }
   worn = List.filled_by(6, i => WornPatch { center: 9000 * i, reach: 5000, loss: 4000 * (i + 1) })
@@ -260,7 +267,7 @@ test "so does a studio's machine, for more than a lap in one block" {
   expect_as_model(layout, 12_000, each(performance, shaped, shaped.with_wipes(1)))
 }
 
-test "so does a machine with the most heads there can be" {
+test "a machine with the most heads there can be gives the plain model's samples" {
   set_time_limit(120s)
   layout = Layout(2111, List.filled_by(2048, i => Cells(32 + i)))
 

@@ -12,13 +12,13 @@ test "a rhythm that the heads can play exactly is exact" {
     == Plan { speed: full_speed / 2, taps, worst_error: 0 }
 }
 
-test "one that they can't is early and late by the same amount" {
+test "a rhythm that the heads can't play exactly is early and late by the same amount" {
   plan = plan_rhythm(four_head_layout(), [15_000, 24_000])
   expect plan.taps.map(tap => (tap.head, tap.error)) == [(1, 600), (2, -600)]
   expect plan.worst_error == 600
 }
 
-test "a tie goes to the heads that let the tape run fastest" {
+test "a tie between plans goes to the heads that let the tape run fastest" {
   expect plan_rhythm(four_head_layout(), [12_000, 24_000]).taps.map(tap => tap.head) == [1, 3]
 }
 
@@ -40,7 +40,7 @@ test "a beat that's out of reach doesn't cost another its nearest head" {
     == [(0, 0), (3, -54_000)]
 }
 
-test "nor do two beats that pull the speed in opposite ways" {
+test "two beats that pull the speed in opposite ways don't cost a third its nearest head" {
   expect plan_rhythm(four_head_layout(), [3000, 39_000, 81_000]).taps
       .map(tap => (tap.head, tap.error))
     == [(0, 13_800), (1, -5400), (3, -13_800)]
@@ -57,7 +57,7 @@ test "a beat isn't left late when a slightly faster tape would play it exactly" 
   expect plan.taps.map(tap => tap.error) == [97, 0] and 16_742_337 <= plan.speed <= 16_742_684
 }
 
-test "not even by one sample" {
+test "a beat isn't left even one sample late when a faster tape would play it exactly" {
   plan = plan_rhythm(four_head_layout(), [3000, 12_002])
   expect plan.taps.map(tap => (tap.head, tap.error)) == [(0, 1), (3, 0)]
   expect 16_774_421 <= plan.speed <= 16_775_818

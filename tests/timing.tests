@@ -49,7 +49,7 @@ test "a change of speed bends what's on the tape, but not what's recorded afterw
   expect (peak(output[5..806]) - 10_000).abs() < 10 and (peak(output[5005..]) - 10_000).abs() < 10
 }
 
-test "a sluggish motor makes the bend a glide" {
+test "a sluggish motor makes a change of speed a glide in pitch" {
   var machine = echo_only(Layout(9000, [4000]), 2000, full_speed)
   _ = played(edit machine, tone(4100, 10))
   machine.turn(:speed(full_speed / 4))

@@ -1,5 +1,6 @@
 // With no feedback, no sound on sound, and each head staying at unity or off, the samples are what
-// they've always been. So don't take these fingerprints again.
+// they've always been. That's no longer a rule, but these fingerprints still pin it, so don't take
+// them again.
 import tapeecho { Cells, Knob, Layout, Machine, Sample, Splice, WornPatch }
 import ./machines { played }
 import ./performance { Performance }
@@ -28,14 +29,14 @@ test "a small loop's plain echoes are the samples that they've always been" {
   expect fingerprint(plain_echoes(layout, [0, 2], 2)) == 10_376_141_806_490_614_147
 }
 
-test "so are those of a long loop with flaws" {
+test "a long, flawed loop's plain echoes are the samples that they've always been" {
   splice = Splice { center: 3000, reach: 100, thump: 1500 }
   worn = [WornPatch { center: 900, reach: 400, loss: 20_000 }]
   layout = Layout(8000, [300, 600, 900, 1200, 5000], splice, worn)
   expect fingerprint(plain_echoes(layout, [1], 3)) == 10_236_557_513_482_859_271
 }
 
-test "so are those of a quiet sound on many heads" {
+test "a quiet sound's plain echoes on many heads are the samples that they've always been" {
   layout = Layout(400, List.filled_by(64, i => Cells(40 + 5 * i)))
   expect fingerprint(plain_echoes(layout, [7, 63], 4, quieter: 256)) == 12_912_471_039_976_027_915
 }

@@ -18,7 +18,7 @@ test "the splice thumps past each head in turn, once in each lap" {
   expect thumps == [120, 270, 520, 670].map(cells => cells * slowdown)
 }
 
-test "a splice that starts out between the heads thumps on the first lap too" {
+test "a splice that starts out between the heads thumps from the first lap" {
   layout = Layout(1000, [300], Splice { center: each(0, 900), reach: 60, thump: 8000 })
   var machine = echo_only(layout, 1, full_speed)
   output = played(edit machine, silence(2000))
@@ -85,7 +85,7 @@ test "a held loop doesn't crumble on a worn patch" {
   }
 }
 
-test "nor does the splice's dropout widen" {
+test "the splice's dropout doesn't widen on a held loop" {
   set_time_limit(120s)
   layout = Layout(48_000, [12_000], Splice { center: 24_000, reach: 1000 })
   for lap in laps(layout, unity, steady(48_000, 8000), 30) {

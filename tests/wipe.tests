@@ -16,7 +16,7 @@ test "a wipe ends the repeats" {
   expect_echoes(played_on_copy(machine, burst(30_000)), [(12_000, 8000), (24_000, 4000)])
 }
 
-test "an echo that's sounding is cut off at that very sample" {
+test "a wipe cuts off an echo that's sounding, at that very sample" {
   machine = four_head_machine([0, 1, 2, 3], [])
   output = played_on_copy(machine, burst(24_000), [wipe_at(6250)])
   expect output[..6250] == played_on_copy(machine, burst(24_000))[..6250]
@@ -24,7 +24,7 @@ test "an echo that's sounding is cut off at that very sample" {
   expect peak(output[6250..]) == 0
 }
 
-test "what's played from the wipe on echoes as usual, however the wipe is made" {
+test "what's played from a wipe on echoes as usual, however the wipe is made" {
   machine = four_head_machine([0], [:feedback(unity / 2), :dry(unity)])
   input = burst(4000) + burst(11_000)
   output = played_on_copy(machine, input, [wipe_at(4000)])
@@ -45,7 +45,7 @@ test "what's played from the wipe on echoes as usual, however the wipe is made" 
   expect first + played(edit in_two_blocks, burst(11_000)) == output
 }
 
-test "nothing is left under the record head, in the cuts or for the next lap" {
+test "a wipe leaves nothing under the record head, in the cuts or for the next lap" {
   knobs: List<Knob> = [
     :speed(full_speed * 3 / 4),
     :feedback(unity * 9 / 10),
@@ -108,7 +108,7 @@ test "a wipe leaves the splice, and doesn't move the tape" {
     == bare[at..]
 }
 
-test "the dry signal is untouched, even while it glides" (seed: u32) {
+test "a wipe doesn't touch the dry signal, even while it glides" (seed: u32) {
   machine = flawed_machine(32, [:echo(0)])
   Performance { audio, movements } = Performance(seed, 600).with_wipes(seed)
   wiping = movements.filter(movement => movement.knob is not :echo(_))
