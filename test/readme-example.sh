@@ -18,7 +18,8 @@ block() {
 stet new "$work/user" tool empty
 cd "$work/user"
 stet add "$package" studio/tapeecho
-for n in 1 2 3; do
+examples=$(grep -c '^```stet$' "$package/README.md")
+for n in $(seq "$examples"); do
   block stet $n > src/main.stet
   stet run src/main.stet > "$work/printed"
   block text $n | diff - "$work/printed"

@@ -6,7 +6,7 @@ import ./signals { click, peak, peak_time, silence }
 // A click of 16,000 is filtered twice, which leaves that times the sum of the kernel's squares.
 const click_peak = 12_925
 
-test "the README's machine plays its plan, and then the repeats" {
+test "the machine in the README's rhythm plays its plan, and then the repeats" {
   layout = Layout(48_000, [3000, 6000, 9000, 12_000], Splice { center: 30_000, reach: 100 })
   plan = tapeecho.plan_rhythm(layout, [15_000, 24_000])
   knobs = tapeecho.knobs_for(layout, plan) + [:feedback(unity / 2)]
