@@ -266,6 +266,7 @@ fn Machine.run(edit self, edit audio: [Sample]) {
 
   var start: Size = 0
   while start < audio.size {
+    // Between batches, the machine is where the model is after the same samples.
     invariant identical(@model(), (old self).model().after(old audio, start))
     invariant every i in 0..start {
       audio[i] == (old self).model().after(old audio, i).output((old audio)[i])
@@ -274,6 +275,8 @@ fn Machine.run(edit self, edit audio: [Sample]) {
     invariant every i in start..audio.size { audio[i] == (old audio)[i] }
 
     end = min(start + @batch.limit, audio.size)
+
+    // A batch takes up the model's run where the last one left it.
     prove every i in start..=end {
       identical(
         @model().after(audio[start..end], i - start),

@@ -104,6 +104,7 @@ inline fn Batch.play_heads(edit self, tape: Tape, mixer: Mixer, size: BatchSize)
   @returns[..size].fill(0)
   @feeds[..size].fill(0)
   for head, channel in mixer.heads {
+    // The totals are those of the heads so far, and have room for the rest.
     invariant @has_played(tape, mixer, head, size)
     invariant every i in 0..size {
       @sounds[i].abs() <= head << 32

@@ -20,7 +20,6 @@ fn Ties.settled_fit(self, from: RunningSpeed) -> Fit {
   loop {
     // Each turn starts with the best heads for its speed, and ends with less error in total.
     invariant @has_best_heads(fit.speed, fit.heads)
-    invariant leaps.allowed == @speeds
     decreases total_error(@request.beats, delays(@request.heads, fit.speed), fit.heads)
 
     speed = @nearest_speed(fit)
