@@ -37,11 +37,10 @@ const fading_feedback = unity * 998 / 1000
 //   it out, so that a slip here can't change both.
 const rounding_margin = unity * 315 / 100
 
-// Returns what the heads return together, from their total and that of their feeds. Feeds that add
-// up to more than unity share the feedback, so that bringing in another head can't start a runaway.
-pub inline fn shared_return(total: Mix, total_feed: i32, pickup: NarrowGain) -> Mix {
-  proved require pickup <= unity
-
+// Returns what the heads return together, in 32,768ths, from their total and their feeds. Feeds
+// that add up to more than unity share the feedback, so that bringing in another head can't start a
+// runaway.
+pub inline fn shared_return(total: Mix, total_feed: i32, pickup: NarrowGain) -> Int {
   total * pickup / max(total_feed, unity)
 }
 

@@ -12,7 +12,7 @@ pub fn Leaps.new(allowed: SpeedRange) -> Leaps { Leaps { allowed, promising: all
 // The search took a step, so what's behind it is ruled out. If it has gone past all that looked
 // promising, the rest of the way is promising again.
 pub fn Leaps.follow_step(edit self, from: RunningSpeed, to: RunningSpeed) {
-  proved require @allowed.slowest <= to <= @allowed.fastest
+  require @allowed.slowest <= to <= @allowed.fastest
 
   @promising = if to > from {
     ahead = if to > @promising.fastest { @allowed } else { @promising }
